@@ -1,0 +1,92 @@
+// A cell is 16 bytes that hold one copy of a reading, and can tell whether they still do.
+//
+//   bytes 0-1    rainfall, in tenths of a millimeter
+//   bytes 2-5    revision
+//   byte  6      1 if the reading is a fallback, and otherwise 0
+//   byte  7      'R', so that a reading of 0.0 mm is never all zeros
+//   bytes 8-15   CRC-64 of bytes 0-7, seeded with the cell's address
+//
+// Numbers are little-endian.
+import crc
+
+pub const size = 16
+const marker: u64 = 0x52
+
+pub type Millimeters = Decimal(1)
+
+// One day's rain at one gauge. The limit is what a cell has room for, over three times the record.
+pub type Rainfall = Millimeters where 0 <= it <= 6553.5
+
+// Identifies a station and a day. A cell that ends up at another address fails its check.
+pub type Address = distinct u64
+
+pub data Reading {
+  rain: Rainfall,
+  revision: u32,              // Each correction adds one.
+  is_fallback: Bool = false,  // A later correction may have been lost.
+}
+
+pub type Contents = blank | intact(Reading) | broken
+
+// The raw bytes, as two words. They may hold anything.
+pub data Cell { body: u64, checksum: u64 }
+
+// What a hole in a file reads as.
+pub const zeros = Cell { body: 0, checksum: 0 }
+
+// Stands in for a cell that was found damaged, so that the damage isn't forgotten.
+pub const tombstone = Cell { body: u64.max_value(), checksum: u64.max_value() }
+
+fn checksum_of(body: u64, address: Address) -> u64 { crc.crc64(u64(address), body.le_bytes()) }
+
+fn pack(reading: Reading) -> u64 {
+  flags: u64 = if reading.is_fallback { 1 } else { 0 }
+  u64(reading.rain.units) | (u64(reading.revision) << 16) | (flags << 48) | (marker << 56)
+}
+
+fn unpack(body: u64) -> Reading? {
+  flags = u8.wrap(body >> 48)
+  if (body >> 56) != marker or flags > 1 { return none }
+
+  Reading {
+    rain: Millimeters.units(u16.wrap(body)),
+    revision: u32.wrap(body >> 16),
+    is_fallback: flags == 1,
+  }
+}
+
+pub fn encode(reading: Reading, address: Address) -> Cell {
+  claim result.decode(address) == :intact(reading)
+
+  body = pack(reading)
+  Cell { body, checksum: checksum_of(body, address) }
+}
+
+pub fn Cell.decode(self, address: Address) -> Contents {
+  claim never panics
+  claim (result is :blank) == (@body == 0 and @checksum == 0)
+
+  if self == zeros { return :blank }
+  reading = unpack(@body) else return :broken
+  if @checksum == checksum_of(@body, address) { :intact(reading) } else { :broken }
+}
+
+// Only the exact bytes that `encode` writes are taken for a reading.
+pub proof fn nothing_else_is_a_reading(cell: Cell, address: Address) {
+  claim if cell.decode(address) is :intact(reading) { cell == encode(reading, address) }
+}
+
+// Reads the cell with this index from a run of cells.
+pub fn load(cells: [u8], index: Size) -> Cell {
+  require (index + 1) * size <= cells.size
+
+  Cell { body: cells.load_le64(index * size), checksum: cells.load_le64(index * size + 8) }
+}
+
+pub fn Cell.store(self, edit cells: [u8], index: Size) {
+  require (index + 1) * size <= cells.size
+  claim load(cells, index) == self
+
+  cells.store_le64(index * size, @body)
+  cells.store_le64(index * size + 8, @checksum)
+}
