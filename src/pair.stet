@@ -1,0 +1,95 @@
+// Each station has a pair of cells for each day. At rest the two are equal. A change reaches the
+// disk in the first before the second is touched, so at most one of them can be torn.
+import ./cell { Address, Cell, Rainfall, Reading }
+
+// What the archive knows about one day at one station.
+pub type Day = measured(Reading) | never_reported | damaged
+
+pub fn Day.rain(self) -> Rainfall? {
+  if self is :measured(reading) { reading.rain } else { none }
+}
+
+pub data Pair { first: Cell, second: Cell }
+
+pub fn Pair.classify(self, address: Address) -> Day {
+  claim never panics
+
+  // A day is measured exactly if a copy passes its check, and its rain is that copy's.
+  claim (result is :measured(_))
+    == (@first.decode(address) is :intact(_) or @second.decode(address) is :intact(_))
+  claim if result is :measured(reading) {
+    (@first.decode(address) is :intact(first) and first.rain == reading.rain)
+      or (@second.decode(address) is :intact(second) and second.rain == reading.rain)
+  }
+
+  claim (result is :never_reported) == (@first == cell.zeros and @second == cell.zeros)
+
+  // The first copy may have held a correction, so its loss doesn't go unmarked.
+  claim if result is :measured(reading) and @first.decode(address) is not :intact(_) {
+    reading.is_fallback
+  }
+
+  match (@first.decode(address), @second.decode(address)) {
+    (:intact(first), :intact(second)) if first.revision >= second.revision => :measured(first)
+    (_, :intact(second)) => :measured(Reading { ..second, is_fallback: true })
+    (:intact(first), _) => :measured(first)
+    (:blank, :blank) => :never_reported
+    else => :damaged
+  }
+}
+
+// What both of this day's cells hold at rest.
+pub fn Day.to_cell(self, address: Address) -> Cell {
+  claim Pair { first: result, second: result }.classify(address) == self
+
+  match self {
+    :measured(reading) => cell.encode(reading, address)
+    :never_reported => cell.zeros
+    :damaged => cell.tombstone
+  }
+}
+
+pub data OutOfRevisions {}
+
+pub OutOfRevisions is Shown {
+  fn text(self) -> LogLine {
+    "a reading has had as many corrections as its cell can count"
+  }
+}
+
+// Returns the day after a gauge has reported this rain. A repeated report changes nothing.
+pub fn Day.after_report(self, rain: Rainfall) -> Day {
+  claim if succeeds {
+    result is :measured(reading) and reading.rain == rain and not reading.is_fallback
+  } else {
+    self is :measured(reading) and reading.revision == u32.max_value()
+  }
+
+  :measured(earlier) = self else return :measured(Reading { rain, revision: 1 })
+  if earlier.rain == rain and not earlier.is_fallback { return self }
+  revision = earlier.revision.checked_add(1) else fail OutOfRevisions {}
+  :measured(Reading { rain, revision })
+}
+
+// These are the states that a report takes a pair through. `torn` is any bytes that fail the check.
+pub proof fn interrupted_report_leaves_old_or_new(
+  day: Day,
+  rain: Rainfall,
+  reported: Day,
+  torn: Cell,
+  address: Address,
+) {
+  require (day.after_report(rain) == reported) catch _ { false }
+  require torn.decode(address) is not :intact(_)
+
+  claim Pair { first: torn, second: day.to_cell(address) }.classify(address).rain() == day.rain()
+  claim Pair { first: reported.to_cell(address), second: day.to_cell(address) }.classify(address)
+    == reported
+  claim Pair { first: reported.to_cell(address), second: torn }.classify(address) == reported
+}
+
+// A repair also writes the first cell first, and the day reads the same if it stops there.
+pub proof fn interrupted_repair_changes_nothing(pair: Pair, address: Address) {
+  claim Pair { ..pair, first: pair.classify(address).to_cell(address) }.classify(address)
+    == pair.classify(address)
+}

@@ -1,0 +1,41 @@
+const address: Address = 7
+const earlier = Reading { rain: 0, revision: 1 }
+const later = Reading { rain: 12.5, revision: 2 }
+const garbage = Cell { body: 123, checksum: 456 }
+
+fn classify(first: Cell, second: Cell) -> Day { Pair { first, second }.classify(address) }
+fn holding(reading: Reading) -> Cell { cell.encode(reading, address) }
+
+test "without an intact copy there's no reading" {
+  expect classify(cell.zeros, cell.zeros) == :never_reported
+  expect classify(garbage, each(cell.zeros, garbage)) == :damaged
+  expect classify(cell.zeros, garbage) == :damaged
+}
+
+test "a torn correction falls back to the earlier copy" {
+  expect classify(each(cell.zeros, garbage), holding(earlier))
+    == :measured(Reading { ..earlier, is_fallback: true })
+}
+
+test "a correction stands once its first copy is whole" {
+  second = each(holding(earlier), garbage, cell.zeros, holding(later))
+  expect classify(holding(later), second) == :measured(later)
+}
+
+test "a stale first copy, as from an old backup, doesn't undo a correction" {
+  expect classify(holding(earlier), holding(later))
+    == :measured(Reading { ..later, is_fallback: true })
+}
+
+test "a report fills a gap, corrects a reading or confirms a fallback" {
+  expect each(Day.never_reported, Day.damaged).after_report(0) == :measured(earlier)
+  expect Day.measured(earlier).after_report(0) == :measured(earlier)
+  expect Day.measured(earlier).after_report(12.5) == :measured(later)
+  expect Day.measured(Reading { ..earlier, is_fallback: true }).after_report(0)
+    == :measured(Reading { rain: 0, revision: 2 })
+}
+
+test "a revision doesn't wrap around" {
+  last = Reading { rain: 0, revision: u32.max_value() }
+  expect Day.measured(last).after_report(1) fails OutOfRevisions {}
+}
