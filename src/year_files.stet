@@ -1,0 +1,110 @@
+// Reads and writes one year's two sparse files. Callers hold the archive's lock.
+import io
+import time { Year }
+import ./cell { Rainfall }
+import ./layout { CellIndex, address_of, block_size, cells_per_block }
+import ./pair { Day, Pair }
+
+pub data YearFiles { folder: Path, year: Year }
+
+type Side = first | second
+
+fn YearFiles.path(self, side: Side) -> Path { "{@folder}/{@year.zero_pad(4)}.{side.name}" }
+
+// A file that's missing reads as one long hole.
+pub type Reader { year: Year, first: io.File?, second: io.File? }
+
+pub fn YearFiles.reader(self) -> Reader {
+  Reader {
+    year: @year,
+    first: open_if_present(@path(:first)),
+    second: open_if_present(@path(:second)),
+  }
+}
+
+fn open_if_present(path: Path) -> io.File? {
+  io.open(path) catch io.Error { reason: :missing, .. } { return none }
+}
+
+// What lies past the end of the file is a hole too.
+fn read_cells(file: io.File?, start: CellIndex, count: Size) -> List<u8> {
+  var bytes = List.filled(count * cell.size, u8(0))
+  if file is some(present) { _ = present.read_at(start * cell.size, edit bytes) }
+  bytes
+}
+
+fn Reader.pairs(self, start: CellIndex, count: Size) -> List<Pair> {
+  first = read_cells(@first, start, count)
+  second = read_cells(@second, start, count)
+  List.filled_by(count, at => Pair { first: cell.load(first, at), second: cell.load(second, at) })
+}
+
+pub fn Reader.days(self, start: CellIndex, count: Size) -> List<Day> {
+  pairs = @pairs(start, count)
+  List.filled_by(count, at => pairs[at].classify(address_of(@year, start + at)))
+}
+
+// How many reports filled a gap, replaced a different reading, and repeated the one on record.
+pub data Receipt { new: Int = 0, corrected: Int = 0, confirmed: Int = 0 }
+
+fn Receipt.count(edit self, day: Day, reported: Rainfall) {
+  match day.rain() {
+    none => @new += 1
+    some(earlier) if earlier != reported => @corrected += 1
+    some(_) => @confirmed += 1
+  }
+}
+
+data Block { number: Size, bytes: List<u8> }
+
+fn encode_block(year: Year, number: Size, days: [Day]) -> Block {
+  require days.size == cells_per_block
+
+  var bytes = List.filled(block_size, u8(0))
+  for at, day in days {
+    day.to_cell(address_of(year, number * cells_per_block + at)).store(edit bytes, at)
+  }
+
+  Block { number, bytes }
+}
+
+// Stores the reports in place. When this returns, both copies of each are on the disk.
+pub fn YearFiles.record(self, reports: Map<CellIndex, Rainfall>, edit receipt: Receipt) {
+  by_block = reports.entry_list().group_by(report => report.key / cells_per_block)
+  reader = @reader()
+  var changed = List<Block>()
+  for number, block_reports in by_block {
+    before = reader.days(number * cells_per_block, cells_per_block)
+    var days = copy before
+    for report in block_reports {
+      edit day = days[report.key % cells_per_block]
+      receipt.count(day, report.value)
+      day = day.after_report(report.value)
+    }
+
+    if days != before { changed.push(encode_block(@year, number, days)) }
+  }
+
+  if not changed.is_empty() { @write_both(changed) }
+}
+
+fn YearFiles.write_both(self, blocks: [Block]) {
+  // The earlier copies are left alone until the new ones are on the disk.
+  claim before YearFiles.write_side(_, side, _) {
+    side is :first or YearFiles.write_side(side: :first) returned _
+  }
+
+  claim if succeeds { YearFiles.write_side(side: :second) returned _ }
+
+  @write_side(:first, blocks)
+  @write_side(:second, blocks)
+}
+
+fn YearFiles.write_side(self, side: Side, blocks: [Block]) {
+  claim before io.File.write_at(_, _, _) { io.File.sync never called }
+  claim if succeeds { io.File.sync returned _ }
+
+  file = io.open_to_write(@path(side))
+  for block in blocks { file.write_at(block.number * block_size, block.bytes) }
+  file.sync()
+}
