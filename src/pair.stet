@@ -49,6 +49,10 @@ pub fn Day.to_cell(self, address: Address) -> Cell {
   }
 }
 
+pub fn Pair.is_at_rest(self, address: Address) -> Bool {
+  @first == @second and @first == @classify(address).to_cell(address)
+}
+
 pub data OutOfRevisions {}
 
 pub OutOfRevisions is Shown {

@@ -9,7 +9,10 @@ pub data YearFiles { folder: Path, year: Year }
 
 type Side = first | second
 
-fn YearFiles.path(self, side: Side) -> Path { "{@folder}/{@year.zero_pad(4)}.{side.name}" }
+// This empty file is there from before a change begins until all of it is on the disk.
+const unfinished_mark = "unfinished"
+
+fn YearFiles.path(self, extension: Str) -> Path { "{@folder}/{@year.zero_pad(4)}.{extension}" }
 
 // A file that's missing reads as one long hole.
 pub type Reader { year: Year, first: io.File?, second: io.File? }
@@ -17,8 +20,8 @@ pub type Reader { year: Year, first: io.File?, second: io.File? }
 pub fn YearFiles.reader(self) -> Reader {
   Reader {
     year: @year,
-    first: open_if_present(@path(:first)),
-    second: open_if_present(@path(:second)),
+    first: open_if_present(@path(Side.first.name)),
+    second: open_if_present(@path(Side.second.name)),
   }
 }
 
@@ -42,6 +45,23 @@ fn Reader.pairs(self, start: CellIndex, count: Size) -> List<Pair> {
 pub fn Reader.days(self, start: CellIndex, count: Size) -> List<Day> {
   pairs = @pairs(start, count)
   List.filled_by(count, at => pairs[at].classify(address_of(@year, start + at)))
+}
+
+fn Reader.block_days(self, number: Size) -> List<Day> {
+  @days(number * cells_per_block, cells_per_block)
+}
+
+fn Reader.block_count(self) -> Size {
+  max(@first?.size() else 0, @second?.size() else 0).ceil_div(block_size)
+}
+
+fn Reader.is_block_at_rest(self, number: Size) -> Bool {
+  start = number * cells_per_block
+  for at, cells in @pairs(start, cells_per_block) {
+    if not cells.is_at_rest(address_of(@year, start + at)) { return false }
+  }
+
+  true
 }
 
 // How many reports filled a gap, replaced a different reading, and repeated the one on record.
@@ -71,10 +91,16 @@ fn encode_block(year: Year, number: Size, days: [Day]) -> Block {
 // Stores the reports in place. When this returns, both copies of each are on the disk.
 pub fn YearFiles.record(self, reports: Map<CellIndex, Rainfall>, edit receipt: Receipt) {
   by_block = reports.entry_list().group_by(report => report.key / cells_per_block)
+
+  // Writing a block puts all of its cells at risk, so each needs a good copy in the other file.
+  must_rebuild = @is_unsafe_to_write(by_block.keys())
+  @begin_change()
+  if must_rebuild { @rebuild() }
+
   reader = @reader()
   var changed = List<Block>()
   for number, block_reports in by_block {
-    before = reader.days(number * cells_per_block, cells_per_block)
+    before = reader.block_days(number)
     var days = copy before
     for report in block_reports {
       edit day = days[report.key % cells_per_block]
@@ -86,6 +112,18 @@ pub fn YearFiles.record(self, reports: Map<CellIndex, Rainfall>, edit receipt: R
   }
 
   if not changed.is_empty() { @write_both(changed) }
+  @end_change()
+}
+
+fn YearFiles.begin_change(self) { _ = io.open_to_write(@path(unfinished_mark)) }
+fn YearFiles.end_change(self) { io.remove(@path(unfinished_mark)) }
+
+// After a kill or a failed sync, bytes that never reached the disk can still read back from the
+// page cache, and syncing again may not save them. Only the mark shows that.
+fn YearFiles.is_unsafe_to_write(self, block_numbers: [Int]) -> Bool {
+  if io.exists(@path(unfinished_mark)) { return true }
+  reader = @reader()
+  block_numbers.any(number => not reader.is_block_at_rest(number))
 }
 
 fn YearFiles.write_both(self, blocks: [Block]) {
@@ -104,7 +142,37 @@ fn YearFiles.write_side(self, side: Side, blocks: [Block]) {
   claim before io.File.write_at(_, _, _) { io.File.sync never called }
   claim if succeeds { io.File.sync returned _ }
 
-  file = io.open_to_write(@path(side))
+  file = io.open_to_write(@path(side.name))
   for block in blocks { file.write_at(block.number * block_size, block.bytes) }
   file.sync()
+}
+
+pub fn YearFiles.needs_repair(self) -> Bool {
+  @is_unsafe_to_write(List.filled_by(@reader().block_count(), number => number))
+}
+
+// Gives every day two equal copies again. No day reads differently afterward.
+pub fn YearFiles.repair(self) {
+  @begin_change()
+  @rebuild()
+  @end_change()
+}
+
+// Either file may have the only good copy of some day, so neither is written in place. Each is
+// replaced by a new file, in which blocks that were never reported are left as holes.
+fn YearFiles.rebuild(self) {
+  draft_path = @path("draft")
+  for side in Side.all {
+    io.remove(draft_path)
+    draft = io.create_new(draft_path, replacing: @path(side.name))
+    reader = @reader()
+    for number in 0..reader.block_count() {
+      days = reader.block_days(number)
+      if days.all(day => day is :never_reported) { continue }
+      draft.write_at(number * block_size, encode_block(@year, number, days).bytes)
+    }
+
+    draft.sync()
+    io.rename(draft_path, @path(side.name))
+  }
 }

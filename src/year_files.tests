@@ -39,3 +39,80 @@ test "another year's files are damaged, and not readings" {
   io.rename("2026.second", "2025.second")
   expect YearFiles { folder: ".", year: 2025 }.reader().days(3, 1) == [:damaged]
 }
+
+fn spoil(name: Str, index: CellIndex) {
+  file = io.open_to_write("./{name}")
+  file.write_at(index * cell.size, "rot")
+  file.sync()
+}
+
+test "a repair restores both copies, and remembers what was damaged or fell back" {
+  _ = record([(1, 1), (2, 2), (3, 3), (900, 0)])
+  expect not year().needs_repair()
+  for index in [1, 3] { spoil("2026.first", index) }
+  for index in [2, 3] { spoil("2026.second", index) }
+  before = year().reader().days(0, 1000)
+  expect before[1] is :measured(reading) and reading.is_fallback and before[3] == :damaged
+  expect year().needs_repair()
+
+  year().repair()
+  expect year().reader().days(0, 1000) == before and not year().needs_repair()
+  expect Fs.files["2026.first"] == Fs.files["2026.second"] and Fs.files.size == 2
+}
+
+test "a torn write can't take a neighbor's last copy" {
+  _ = record([(1, 1), (2, 2)])
+  spoil("2026.first", 1)
+  spoil("2026.second", 2)
+  Disk.garbles_torn_writes = true
+  Disk.power_loss_after = each(0..30)
+  _ = record([(3, 3)]) catch _ {}
+  Disk.restart(each(0..12))
+  expect day_at(1).rain() == 1 and day_at(2).rain() == 2
+}
+
+test "a reading that's sent again after a failed sync reaches the disk" {
+  _ = record([(1, 1)])
+  failing_change = each(0..16)
+  Fs.failing_changes = [failing_change]
+  _ = record([(1, 2), (900, 3)]) catch _ {}
+  Fs.failing_changes = []
+  _ = record([(1, 2), (900, 3)])
+  Disk.restart(0)
+  expect day_at(1).rain() == 2 and day_at(900).rain() == 3 and not year().needs_repair()
+}
+
+type Step = Int where 0 <= it < 30
+type Fault = no_fault | power_cut(Step, u8) | disk_error(Step)
+
+// Two of these share a sector, and the third is in another block.
+table Place | index: CellIndex {
+  near      | 1
+  beside    | 2
+  far       | 600
+}
+
+test "through any run of faults, a day has its last accepted reading or a later one" (
+  reports: List<(Place, Rainfall, Fault)>,
+) {
+  Disk.garbles_torn_writes = true
+  var allowed: List<List<Rainfall?>> = [[none], [none], [none]]
+  for (place, rain, fault) in reports {
+    if fault is :power_cut(step, _) { Disk.power_loss_after = step }
+    if fault is :disk_error(step) { Fs.failing_changes = [step] }
+    was_accepted = {
+      _ = record([(place.index, rain)])
+      true
+    } catch _ {
+      false
+    }
+
+    if fault is :power_cut(_, seed) { Disk.restart(seed) }
+    Fs.failing_changes = []
+
+    expect was_accepted or fault is not :no_fault
+    if was_accepted { allowed[Int(place)].clear() }
+    allowed[Int(place)].push(rain)
+    for other in Place.all { expect allowed[Int(other)].has(day_at(other.index).rain()) }
+  }
+}
