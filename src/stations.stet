@@ -1,0 +1,60 @@
+// The register of stations. A station's place in it decides where its cells are, so stations are
+// never removed or reordered.
+import bytes { Bytes }
+import crc
+import csv
+import ./layout { StationNumber }
+
+pub type Name = Text
+  where is_name(it), "can't be blank, have spaces around it or hold a control character"
+
+fn is_name(text: Str) -> Bool {
+  not text.is_empty() and text == text.trim() and not text.chars.any(c => c.is_unsafe_to_print())
+}
+
+pub data Station { name: Name, district: Name }
+
+pub Station is csv.Csv { name as "station" }
+
+pub type Register { districts: Map<Name, Name> = Map() }  // Each station's, by its name.
+
+Register is Bytes { is_saved = true }
+
+pub fn Register.new() -> Register { Register {} }
+
+pub fn Register.all(self) -> List<(StationNumber, Station)> {
+  var numbered = List<(StationNumber, Station)>()
+  for name, district in @districts {
+    numbered.push((StationNumber(numbered.size), Station { name, district }))
+  }
+
+  numbered
+}
+
+pub type Change = added | moved | unchanged
+
+// Adds a station, or moves a known one to another district.
+pub fn Register.put(edit self, station: Station) -> Change {
+  // Every station keeps its place, and so its cells.
+  claim @districts.keys()[..(old @districts).size] == (old @districts).keys()
+
+  change: Change = match @districts.get(station.name) {
+    none => :added
+    some(district) if district != station.district => :moved
+    some(_) => :unchanged
+  }
+
+  @districts[station.name] = station.district
+  change
+}
+
+// The saved form begins with a CRC-32C of the rest.
+pub fn Register.encode(self) -> List<u8> {
+  body = bytes.encode(self)
+  concat([crc.crc32c(0, body).le_bytes(), body])
+}
+
+pub fn Register.decode(saved: [u8]) -> Register? {
+  checksum = try saved.le32(0)
+  if checksum == crc.crc32c(0, saved[4..]) { bytes.try_decode<Register>(saved[4..]) } else { none }
+}

@@ -1,0 +1,60 @@
+// The CSV that the commands read and print.
+import csv
+import io
+import system
+
+pub type BadInput = not_utf8 | bad_line(Int, Text)
+
+pub BadInput is Shown {
+  fn text(self) -> LogLine {
+    match self {
+      :not_utf8 => "the input isn't UTF-8"
+      :bad_line(number, reason) => "line {number}: {system.unquoted_line(reason)}"
+    }
+  }
+}
+
+// Passes on each row of a CSV that has a header.
+pub fn each_row<T: csv.Csv + Owned>(input: [u8], handle: fn(T)) {
+  // If a transfer broke off, 0.7 may have become 0, which would pass for a dry day.
+  if not input.ends_with("\n") {
+    number = input.count(byte => byte == '\n') + 1
+    fail BadInput.bad_line(number, "no newline at the end, so it may have been cut short")
+  }
+
+  text = input.utf8() else fail BadInput.not_utf8
+  decode_rows<T>(text, handle) catch e {
+    fail match e {
+      BadInput(bad) => bad
+      csv.ParseError(bad) => BadInput.bad_line(bad.line, "{bad.kind.message()}")
+      csv.RecordError(bad) => BadInput.bad_line(bad.line, "{bad.column}: {bad.message}")
+    }
+  }
+}
+
+fn decode_rows<T: csv.Csv + Owned>(text: Str, handle: fn(T)) {
+  var rows = csv.named_reader(text, ',')
+  rows.rename_columns(name => name.trim().lower_ascii())
+  for column in csv.column_names<T>() {
+    if not rows.names.has(column) {
+      fail BadInput.bad_line(1, "the header has no {column} column")
+    }
+  }
+
+  while rows.next() {
+    handle(rows.decode<T>(csv.RecordOptions { trim_cells: true }))
+  }
+}
+
+// Prints a header, and then each row that `fill` gives to its argument.
+pub fn print<T: csv.Csv, E>(fill: fn(fn(T) fails io.Error) fails E | io.Error) {
+  var writer = csv.Writer.for_programs(',', line_ending: :lf)
+  writer.write_header<T>()
+  io.with_stdout(add => {
+    add(writer.take_text())
+    fill(row => {
+      writer.write_record(row) catch _ { panic("a row has the columns of its own type") }
+      add(writer.take_text())
+    })
+  })
+}
