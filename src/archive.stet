@@ -1,7 +1,14 @@
 // An archive is a folder with two copies of the register, and each year's files. A lock on the
 // folder lets in one writer or any number of readers, and the kernel releases it after a crash.
+import csv
 import io
+import time { Date, Year }
+import ./cell { Rainfall }
+import ./layout { CellIndex, StationNumber }
+import ./pair { Day }
+import ./period { Period }
 import ./stations { Register, Station }
+import ./year_files { Receipt, YearFiles }
 
 pub type Problem = no_register | damaged_register
 
@@ -36,6 +43,11 @@ fn save_register(folder: Path, register: Register) {
   for name in register_names { io.save("{folder}/{name}", register.encode()) }
 }
 
+fn is_saved_twice(folder: Path, register: Register) -> Bool {
+  saved = register.encode()
+  register_names.all(name => read_if_present("{folder}/{name}") == saved)
+}
+
 // Creates the archive if it's new.
 pub fn register_stations(folder: Path, list: [Station]) -> List<stations.Change> {
   io.make_folders(folder)
@@ -46,10 +58,45 @@ pub fn register_stations(folder: Path, list: [Station]) -> List<stations.Change>
   changes
 }
 
+pub data GaugeReport { station: stations.Name, date: Date, mm: Rainfall }
+
+pub GaugeReport is csv.Csv
+
+// Stores the reports, of which the last for any station and day counts. If one names an unknown
+// station, none is stored.
+pub fn record(folder: Path, reports: [GaugeReport]) -> Receipt {
+  _lock = io.lock("{folder}/")
+  register = load_register(folder)
+  numbers = Map.of(register.all(), ((number, station)) => (station.name, number))
+  var by_year = Map<Year, Map<CellIndex, Rainfall>>()
+  for report in reports {
+    number = numbers.get(report.station) else fail stations.Unknown.station(report.station)
+    by_year.get_or_insert(report.date.year, Map())[layout.index_of(number, report.date)] = report.mm
+  }
+
+  // A station gets no cells while only one copy of the register says whose they are.
+  if not is_saved_twice(folder, register) { save_register(folder, register) }
+
+  var receipt = Receipt {}
+  for year, cells in by_year { YearFiles { folder, year }.record(cells, edit receipt) }
+  receipt
+}
+
 // An archive that's open for reading. Nothing in it changes until this is dropped.
 pub type Archive { folder: Path, pub readonly register: Register, lock: io.Lock }
 
 pub fn open(folder: Path) -> Archive {
   lock = io.lock("{folder}/", shared: true)
   Archive { folder, register: load_register(folder), lock }
+}
+
+// Returns each day of the period, in order.
+pub fn Archive.days(self, station: StationNumber, span: Period) -> List<Day> {
+  var days = List<Day>()
+  for part in span.by_year() {
+    reader = YearFiles { folder: @folder, year: part.from.year }.reader()
+    days.append(reader.days(layout.index_of(station, part.from), part.size()))
+  }
+
+  days
 }

@@ -1,7 +1,10 @@
 import cli
 import io
-import ./archive
-import ./stations { Station }
+import time { Date }
+import ./archive { GaugeReport }
+import ./period { Period }
+import ./reports
+import ./stations { Filter, Station }
 import ./tables
 
 // Keeps daily rain gauge readings in the folder ARCHIVE, and tells no rain from no record.
@@ -9,27 +12,46 @@ data Options { archive: cli.File, command: Command }
 
 type Command =
   | register(file: cli.File?)  // add stations from a CSV of station,district
-  | stations                   // list the stations
+  | stations  // list the stations
+  | record(file: cli.File?)  // store new, late or corrected readings from a CSV of station,date,mm
+  | show(Scope)  // list each day's reading, or why there's none
+
+data Scope {
+  from: Date,            // the first day, as 2026-06-01
+  to: Date,              // the last day
+  station: List<Text>,   // just this station
+  district: List<Text>,  // just this district's stations
+} where from <= to, "--from is after --to"
 
 Options is cli.Cli { archive as "ARCHIVE", command as "COMMAND" }
 
+Scope is cli.Cli {
+  from as "--from DATE",
+  to as "--to DATE",
+  station as "--station NAME",
+  district as "--district NAME"
+}
+
+fn Scope.filter(self) -> Filter { Filter { stations: @station, districts: @district } }
+fn Scope.period(self) -> Period { Period { from: @from, to: @to } }
+
 fn register(folder: Path, file: Path?) {
-  var list = List<Station>()
-  tables.each_row<Station>(io.reader_or_stdin(file).read_all(), station => list.push(station))
-  changes = archive.register_stations(folder, list)
+  changes = archive.register_stations(folder, tables.read<Station>(file))
   counts = stations.Change.all.map(kind => "{changes.count(change => change == kind)} {kind.name}")
   Console.print(counts.join(", "))
 }
 
-fn list_stations(folder: Path) {
-  opened = archive.open(folder)
-  tables.print<Station>(add => for (_, station) in opened.register.all() { add(station) })
+fn record(folder: Path, file: Path?) {
+  receipt = archive.record(folder, tables.read<GaugeReport>(file))
+  Console.print("{receipt.new} new, {receipt.corrected} corrected, {receipt.confirmed} confirmed")
 }
 
 fn run(folder: Path, command: Command) {
   match command {
     :register(file) => register(folder, file?.path())
-    :stations => list_stations(folder)
+    :stations => reports.print_stations(archive.open(folder))
+    :record(file) => record(folder, file?.path())
+    :show(scope) => reports.print_days(archive.open(folder), scope.filter(), scope.period())
   }
 }
 

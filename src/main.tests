@@ -1,6 +1,6 @@
 // These tests run the real main on a simulated machine.
 import server/scenarios {
-  CommandResult, check_all_or_nothing, check_concurrent, run_command, write_file,
+  CommandResult, check_all_or_nothing, check_concurrent, read_file_bytes, run_command, write_file,
 }
 
 const three_stations = "station,district\nLonavala,Pune\nBaramati,Pune\nKarad,Satara\n"
@@ -69,6 +69,105 @@ test "two registrations at once are both kept" with scenarios {
       reads: ["archive stations"],
       first_input: "station,district\nWai,Satara\n",
       second_input: "station,district\nBhor,Pune\n",
+    )
+  )
+}
+
+fn readings(rows: [Str]) -> Text { "station,date,mm\n{rows.join("\n")}\n" }
+
+// Runs a report, and returns its rows without the header.
+fn rows_of(arguments: Str) -> List<Text> { rain(arguments).lines()[1..].map(line => Text(line)) }
+
+// Fills some of Lonavala's cells with a byte, from this day of January 2026 on.
+fn overwrite(side: Str, day: Size, count: Size, byte: u8) {
+  var bytes = read_file_bytes("archive/2026.{side}") else panic("the year has readings")
+  bytes[(day - 1) * 16..(day - 1 + count) * 16].fill(byte)
+  write_file("archive/2026.{side}", bytes)
+}
+
+test "readings may come late, out of order or corrected" with scenarios {
+  with_archive(() => {
+    expect rain("record", readings(["Karad,2025-01-01,0", "Karad,2025-01-02,31"]))
+      == "2 new, 0 corrected, 0 confirmed\n"
+    late = [
+      "Karad,2024-12-31,9", "Karad,2025-01-02,3.1", "Karad,2025-01-01,0.0", "Karad,2024-12-31,8",
+    ]
+    expect rain("record", readings(late)) == "1 new, 1 corrected, 1 confirmed\n"
+    expect rain("show --station Karad --from 2024-12-30 --to 2025-01-02") == """
+      station,date,status,mm
+      Karad,2024-12-30,never_reported,
+      Karad,2024-12-31,measured,8.0
+      Karad,2025-01-01,measured,0.0
+      Karad,2025-01-02,measured,3.1
+
+      """
+  })
+}
+
+test "the first and last dates and the largest reading fit" with scenarios {
+  with_archive(
+    () => for date in ["0000-01-01", "9999-12-31"] {
+      _ = rain("record", readings(["Karad,{date},6553.5"]))
+      expect rows_of("show --district Satara --from {date} --to {date}")
+        == ["Karad,{date},measured,6553.5"]
+    }
+  )
+}
+
+test "one bad reading stops them all" with scenarios {
+  with_archive(() => {
+    for mm in ["", "-99.9", "-0.1", "6553.6", "0.04", "T", "NaN", "1e-9", "0,5", "\"0"] {
+      message = refusal("record", readings(["Karad,2026-01-01,1", "Karad,2026-01-02,{mm}"]))
+      expect message.starts_with("line 3: ")
+    }
+
+    expect refusal("record", readings(["Karad,2026-02-29,1"])).starts_with("line 2: date: ")
+    expect refusal("record", readings(["Karad,2026-01-01,1", "Wai,2026-01-01,1"]))
+      == "the station Wai isn't registered"
+    expect refusal("record", "station,date,mm\nKarad,2026-01-01,0")
+      == "line 2: no newline at the end, so it may have been cut short"
+    expect rows_of("show --station Karad --from 2026-01-01 --to 2026-01-01")
+      == ["Karad,2026-01-01,never_reported,"]
+  })
+}
+
+test "a report refuses a name or a period that can't be meant" with scenarios {
+  with_archive(() => {
+    day = "--from 2026-01-01 --to 2026-01-01"
+    expect refusal("show {day} --station Wai") == "the station Wai isn't registered"
+    expect refusal("show {day} --district pune") == "no station is in the district pune"
+    expect refusal("show --from 2026-01-02 --to 2026-01-01").contains("--from is after --to")
+  })
+}
+
+test "zeros, holes and damage are told apart" with scenarios {
+  with_archive(() => {
+    _ = rain("record", readings([
+      "Lonavala,2026-01-01,0", "Lonavala,2026-01-02,2", "Lonavala,2026-01-03,3",
+      "Lonavala,2026-01-04,4",
+    ]))
+    overwrite("first", 2, 3, 0)
+    overwrite("second", 3, 1, 0)
+    overwrite("second", 4, 1, 0x52)
+    expect rows_of("show --station Lonavala --from 2026-01-01 --to 2026-01-04") == [
+      "Lonavala,2026-01-01,measured,0.0",
+      "Lonavala,2026-01-02,fallback,2.0",
+      "Lonavala,2026-01-03,never_reported,",
+      "Lonavala,2026-01-04,damaged,",
+    ]
+  })
+}
+
+test "a recording and another command act as if one ran after the other" with scenarios {
+  show = "archive show --station Karad --from 2025-12-31 --to 2026-01-02"
+  other = each("archive record", show)
+  with_archive(
+    () => check_concurrent(
+      other,
+      "archive record",
+      reads: [show],
+      first_input: readings(["Karad,2026-01-01,3", "Karad,2026-01-02,4"]),
+      second_input: readings(["Karad,2025-12-31,1", "Karad,2026-01-01,2"]),
     )
   )
 }

@@ -9,6 +9,17 @@ pub fn Day.rain(self) -> Rainfall? {
   if self is :measured(reading) { reading.rain } else { none }
 }
 
+// How a day is shown. A fallback is a measured day too.
+pub type Status = measured | fallback | never_reported | damaged
+
+pub fn Day.status(self) -> Status {
+  match self {
+    :measured(reading) => if reading.is_fallback { :fallback } else { :measured }
+    :never_reported => :never_reported
+    :damaged => :damaged
+  }
+}
+
 pub data Pair { first: Cell, second: Cell }
 
 pub fn Pair.classify(self, address: Address) -> Day {

@@ -31,6 +31,37 @@ pub fn Register.all(self) -> List<(StationNumber, Station)> {
   numbered
 }
 
+// Chooses the stations that are named, and those in the named districts. With no names, it's all.
+pub data Filter { stations: List<Text>, districts: List<Text> }
+
+pub type Unknown = station(Text) | district(Text)
+
+pub Unknown is Shown {
+  fn text(self) -> LogLine {
+    match self {
+      :station(name) => "the station {name} isn't registered"
+      :district(name) => "no station is in the district {name}"
+    }
+  }
+}
+
+pub fn Register.select(self, filter: Filter) -> List<(StationNumber, Station)> {
+  if filter.stations.is_empty() and filter.districts.is_empty() { return @all() }
+
+  // A misspelled name mustn't look like a place with nothing to report.
+  for name in filter.stations {
+    if not @districts.any((known, _) => known == name) { fail Unknown.station(name) }
+  }
+
+  for name in filter.districts {
+    if not @districts.any((_, known) => known == name) { fail Unknown.district(name) }
+  }
+
+  @all().filter(
+    ((_, station)) => filter.stations.has(station.name) or filter.districts.has(station.district)
+  )
+}
+
 pub type Change = added | moved | unchanged
 
 // Adds a station, or moves a known one to another district.

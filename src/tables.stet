@@ -14,8 +14,10 @@ pub BadInput is Shown {
   }
 }
 
-// Passes on each row of a CSV that has a header.
-pub fn each_row<T: csv.Csv + Owned>(input: [u8], handle: fn(T)) {
+// Reads a CSV that has a header, from standard input if there's no file.
+pub fn read<T: csv.Csv + Owned>(file: Path?) -> List<T> {
+  input = io.reader_or_stdin(file).read_all()
+
   // If a transfer broke off, 0.7 may have become 0, which would pass for a dry day.
   if not input.ends_with("\n") {
     number = input.count(byte => byte == '\n') + 1
@@ -23,7 +25,7 @@ pub fn each_row<T: csv.Csv + Owned>(input: [u8], handle: fn(T)) {
   }
 
   text = input.utf8() else fail BadInput.not_utf8
-  decode_rows<T>(text, handle) catch e {
+  decode_rows<T>(text) catch e {
     fail match e {
       BadInput(bad) => bad
       csv.ParseError(bad) => BadInput.bad_line(bad.line, "{bad.kind.message()}")
@@ -32,7 +34,7 @@ pub fn each_row<T: csv.Csv + Owned>(input: [u8], handle: fn(T)) {
   }
 }
 
-fn decode_rows<T: csv.Csv + Owned>(text: Str, handle: fn(T)) {
+fn decode_rows<T: csv.Csv + Owned>(text: Str) -> List<T> {
   var rows = csv.named_reader(text, ',')
   rows.rename_columns(name => name.trim().lower_ascii())
   for column in csv.column_names<T>() {
@@ -41,9 +43,12 @@ fn decode_rows<T: csv.Csv + Owned>(text: Str, handle: fn(T)) {
     }
   }
 
+  var records = List<T>()
   while rows.next() {
-    handle(rows.decode<T>(csv.RecordOptions { trim_cells: true }))
+    records.push(rows.decode<T>(csv.RecordOptions { trim_cells: true }))
   }
+
+  records
 }
 
 // Prints a header, and then each row that `fill` gives to its argument.

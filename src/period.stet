@@ -1,0 +1,34 @@
+import time { Date, Year }
+
+// Both ends are included.
+pub data Period { from: Date, to: Date } where from <= to
+
+pub fn Period.size(self) -> Size { time.days_between(@from, @to) + 1 }
+
+pub fn Period.date_at(self, offset: Size) -> Date {
+  require offset < @size()
+
+  Date.from_day_number(@from.day_number() + offset)
+}
+
+pub fn whole_year(year: Year) -> Period {
+  Period { from: Date { year, month: 1, day: 1 }, to: Date { year, month: 12, day: 31 } }
+}
+
+// Cuts the period at each new year.
+pub fn Period.by_year(self) -> List<Period> {
+  var parts = List<Period>()
+  for year in @from.year..=@to.year {
+    whole = whole_year(year)
+    parts.push(Period { from: max(@from, whole.from), to: min(@to, whole.to) })
+  }
+
+  parts
+}
+
+test "the parts have each day of the period once, in order" (from: Date, length: u8) {
+  to = from.plus_days(5 * Int(length)) else return
+  parts = Period { from, to }.by_year()
+  expect parts.flat_map(part => part.from.through(part.to)) == from.through(to)
+  expect parts.all(part => part.from.year == part.to.year)
+}
