@@ -4,6 +4,7 @@ import time { Date }
 import ./archive { GaugeReport }
 import ./period { Period }
 import ./reports
+import ./spells { Threshold }
 import ./stations { Filter, Station }
 import ./tables
 
@@ -15,6 +16,7 @@ type Command =
   | stations  // list the stations
   | record(file: cli.File?)  // store new, late or corrected readings from a CSV of station,date,mm
   | show(Scope)  // list each day's reading, or why there's none
+  | spells(Scope, Dryness)  // list the dry spells, with the shortest and longest that each could be
 
 data Scope {
   from: Date,            // the first day, as 2026-06-01
@@ -23,7 +25,12 @@ data Scope {
   district: List<Text>,  // just this district's stations
 } where from <= to, "--from is after --to"
 
+data Dryness {
+  dry_below: Threshold = 0.1,  // a day with less rain than this is dry
+}
+
 Options is cli.Cli { archive as "ARCHIVE", command as "COMMAND" }
+Dryness is cli.Cli { dry_below as "--dry-below MM" }
 
 Scope is cli.Cli {
   from as "--from DATE",
@@ -52,6 +59,8 @@ fn run(folder: Path, command: Command) {
     :stations => reports.print_stations(archive.open(folder))
     :record(file) => record(folder, file?.path())
     :show(scope) => reports.print_days(archive.open(folder), scope.filter(), scope.period())
+    :spells(scope, dryness) =>
+      reports.print_spells(archive.open(folder), scope.filter(), scope.period(), dryness.dry_below)
   }
 }
 

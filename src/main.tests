@@ -171,3 +171,39 @@ test "a recording and another command act as if one ran after the other" with sc
     )
   )
 }
+
+// Records a station's readings from this date on. A `-` skips a day.
+fn record_series(station: Str, from: Str, amounts: Str) {
+  var date = Date.parse(from) else panic("that's a date"), input = "station,date,mm\n"
+  for mm in amounts.words() {
+    if mm != "-" { input += "{station},{date},{mm}\n" }
+    date = date.plus_days(1) else panic("the date is far from the last")
+  }
+
+  _ = rain("record", input)
+}
+
+test "a spell runs over the new year, and says where the period cuts it" with scenarios {
+  with_archive(() => {
+    record_series("Karad", "2025-12-28", "0 9 0 0 0 - 0 2.4 0")
+    expect rain("spells --from 2025-12-27 --to 2026-01-05") == """
+      station,from,to,shortest,longest,earliest_from,latest_to,beyond_period
+      Karad,2025-12-28,2025-12-28,1,2,2025-12-27,2025-12-28,before
+      Karad,2025-12-30,2026-01-01,3,5,2025-12-30,2026-01-03,no
+      Karad,2026-01-03,2026-01-03,1,5,2025-12-30,2026-01-03,no
+      Karad,2026-01-05,2026-01-05,1,1,2026-01-05,2026-01-05,after
+
+      """
+    expect rows_of("spells --from 2026-01-02 --to 2026-01-06 --dry-below 2.5")
+      == ["Karad,2026-01-03,2026-01-05,3,5,2026-01-02,2026-01-06,both"]
+    expect refusal("spells --from 2026-01-02 --to 2026-01-06 --dry-below 0").contains("above 0")
+  })
+}
+
+test "a stretch of zeros in both files isn't a drought" with scenarios {
+  with_archive(() => {
+    record_series("Lonavala", "2026-01-01", "40 ".repeat(31))
+    for side in ["first", "second"] { overwrite(side, 2, 29, 0) }
+    expect rows_of("spells --from 2026-01-01 --to 2026-01-31") == []
+  })
+}

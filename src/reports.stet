@@ -5,6 +5,7 @@ import ./archive { Archive }
 import ./cell { Millimeters }
 import ./pair { Day }
 import ./period { Period }
+import ./spells { Spell, Threshold }
 import ./stations { Filter, Station }
 import ./tables
 
@@ -25,6 +26,51 @@ pub fn print_days(source: Archive, filter: Filter, span: Period) {
           status: day.status(),
           mm: day.rain(),
         })
+      }
+    }
+  )
+}
+
+// The ends of the period beyond which a spell may go on. Its lengths only count days inside.
+type OpenEnds = no | before | after | both
+
+table open_ends(may_reach_start: Bool, may_reach_end: Bool) -> OpenEnds {
+  false | false => :no
+  true  | false => :before
+  false | true  => :after
+  true  | true  => :both
+}
+
+data SpellRow is csv.Csv {
+  station: Text,
+  from: Date,
+  to: Date,
+  shortest: Int,
+  longest: Int,
+  earliest_from: Date,
+  latest_to: Date,
+  beyond_period: OpenEnds,
+}
+
+fn spell_row(station: Station, spell: Spell, span: Period) -> SpellRow {
+  SpellRow {
+    station: station.name,
+    from: span.date_at(spell.start),
+    to: span.date_at(spell.end - 1),
+    shortest: spell.shortest(),
+    longest: spell.longest(),
+    earliest_from: span.date_at(spell.earliest_start),
+    latest_to: span.date_at(spell.latest_end - 1),
+    beyond_period: open_ends(spell.earliest_start == 0, spell.latest_end == span.size()),
+  }
+}
+
+pub fn print_spells(source: Archive, filter: Filter, span: Period, dry_below: Threshold) {
+  chosen = source.register.select(filter)
+  tables.print<SpellRow>(
+    add => for (number, station) in chosen {
+      for spell in spells.find(source.days(number, span), dry_below) {
+        add(spell_row(station, spell, span))
       }
     }
   )
