@@ -1,6 +1,5 @@
 import cli
 import io
-import time { Date }
 import ./archive { GaugeReport }
 import ./period { Period }
 import ./reports
@@ -15,15 +14,13 @@ type Command =
   | register(file: cli.File?)  // add stations from a CSV of station,district
   | stations  // list the stations
   | record(file: cli.File?)  // store new, late or corrected readings from a CSV of station,date,mm
-  | show(Scope)  // list each day's reading, or why there's none
-  | spells(Scope, Dryness)  // list the dry spells, with the shortest and longest that each could be
+  | show(Period, Filter)  // list each day's reading, or why there's none
+  | totals(Period, Districts)  // add up each district's rain
+  | spells(Period, Filter, Dryness)  // list the dry spells, and how long each could be
 
-data Scope {
-  from: Date,            // the first day, as 2026-06-01
-  to: Date,              // the last day
-  station: List<Text>,   // just this station
-  district: List<Text>,  // just this district's stations
-} where from <= to, "--from is after --to"
+data Districts {
+  names: List<Text>,  // just this district
+}
 
 data Dryness {
   dry_below: Threshold = 0.1,  // a day with less rain than this is dry
@@ -31,16 +28,7 @@ data Dryness {
 
 Options is cli.Cli { archive as "ARCHIVE", command as "COMMAND" }
 Dryness is cli.Cli { dry_below as "--dry-below MM" }
-
-Scope is cli.Cli {
-  from as "--from DATE",
-  to as "--to DATE",
-  station as "--station NAME",
-  district as "--district NAME"
-}
-
-fn Scope.filter(self) -> Filter { Filter { stations: @station, districts: @district } }
-fn Scope.period(self) -> Period { Period { from: @from, to: @to } }
+Districts is cli.Cli { names as "--district NAME" }
 
 fn register(folder: Path, file: Path?) {
   changes = archive.register_stations(folder, tables.read<Station>(file))
@@ -58,9 +46,10 @@ fn run(folder: Path, command: Command) {
     :register(file) => register(folder, file?.path())
     :stations => reports.print_stations(archive.open(folder))
     :record(file) => record(folder, file?.path())
-    :show(scope) => reports.print_days(archive.open(folder), scope.filter(), scope.period())
-    :spells(scope, dryness) =>
-      reports.print_spells(archive.open(folder), scope.filter(), scope.period(), dryness.dry_below)
+    :show(span, filter) => reports.print_days(archive.open(folder), filter, span)
+    :totals(span, districts) => reports.print_totals(archive.open(folder), districts.names, span)
+    :spells(span, filter, dryness) =>
+      reports.print_spells(archive.open(folder), filter, span, dryness.dry_below)
   }
 }
 

@@ -1,4 +1,5 @@
 // These tests run the real main on a simulated machine.
+import time { Date }
 import server/scenarios {
   CommandResult, check_all_or_nothing, check_concurrent, read_file_bytes, run_command, write_file,
 }
@@ -205,5 +206,27 @@ test "a stretch of zeros in both files isn't a drought" with scenarios {
     record_series("Lonavala", "2026-01-01", "40 ".repeat(31))
     for side in ["first", "second"] { overwrite(side, 2, 29, 0) }
     expect rows_of("spells --from 2026-01-01 --to 2026-01-31") == []
+  })
+}
+
+test "a district's total is exact only if every day is in it" with scenarios {
+  with_archive(() => {
+    record_series("Lonavala", "2026-01-01", "0.1 0.2 100")
+    record_series("Baramati", "2026-01-01", "0 7")
+    record_series("Karad", "2026-01-01", "- 3")
+    expect rain("totals --from 2026-01-01 --to 2026-01-02") == """
+      district,stations,total_mm,total_is,measured,fallback,never_reported,damaged
+      Pune,2,7.3,exact,4,0,0,0
+      Satara,1,3.0,at_least,1,0,1,0
+
+      """
+
+    pune = "totals --from 2026-01-01 --to 2026-01-02 --district Pune"
+    overwrite("first", 2, 1, 9)
+    expect rows_of(pune) == ["Pune,2,7.3,provisional,3,1,0,0"]
+    overwrite("second", 2, 1, 9)
+    expect rows_of(pune) == ["Pune,2,7.1,at_least,3,0,0,1"]
+    expect refusal("totals --from 2026-01-01 --to 2026-01-02 --station Baramati")
+      .contains("--station")
   })
 }

@@ -1,7 +1,12 @@
+import cli
 import time { Date, Year }
 
-// Both ends are included.
-pub data Period { from: Date, to: Date } where from <= to
+pub data Period {
+  from: Date,  // the first day, as 2026-06-01
+  to: Date,    // the last day
+} where from <= to, "--from is after --to"
+
+pub Period is cli.Cli { from as "--from DATE", to as "--to DATE" }
 
 pub fn Period.size(self) -> Size { time.days_between(@from, @to) + 1 }
 

@@ -8,6 +8,7 @@ import ./period { Period }
 import ./spells { Spell, Threshold }
 import ./stations { Filter, Station }
 import ./tables
+import ./tally { Certainty, Tally }
 
 pub fn print_stations(source: Archive) {
   tables.print<Station>(add => for (_, station) in source.register.all() { add(station) })
@@ -72,6 +73,38 @@ pub fn print_spells(source: Archive, filter: Filter, span: Period, dry_below: Th
       for spell in spells.find(source.days(number, span), dry_below) {
         add(spell_row(station, spell, span))
       }
+    }
+  )
+}
+
+data TotalRow is csv.Csv {
+  district: Text,
+  stations: Size,
+  total_mm: Millimeters,
+  total_is: Certainty,
+  measured: Size,
+  fallback: Size,
+  never_reported: Size,
+  damaged: Size,
+}
+
+pub fn print_totals(source: Archive, districts: [Text], span: Period) {
+  filter = Filter { stations: [], districts }
+  by_district = source.register.select(filter).group_by(((_, station)) => station.district)
+  tables.print<TotalRow>(
+    add => for district, members in by_district {
+      var sum = Tally {}
+      for (number, _) in members { sum.add(source.days(number, span)) }
+      add(TotalRow {
+        district,
+        stations: members.size,
+        total_mm: sum.rain,
+        total_is: sum.certainty(),
+        measured: sum.measured,
+        fallback: sum.fallback,
+        never_reported: sum.never_reported,
+        damaged: sum.damaged,
+      })
     }
   )
 }

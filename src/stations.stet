@@ -1,6 +1,7 @@
 // The register of stations. A station's place in it decides where its cells are, so stations are
 // never removed or reordered.
 import bytes { Bytes }
+import cli
 import crc
 import csv
 import ./layout { StationNumber }
@@ -32,7 +33,12 @@ pub fn Register.all(self) -> List<(StationNumber, Station)> {
 }
 
 // Chooses the stations that are named, and those in the named districts. With no names, it's all.
-pub data Filter { stations: List<Text>, districts: List<Text> }
+pub data Filter {
+  stations: List<Text>,   // just this station
+  districts: List<Text>,  // just this district's stations
+}
+
+pub Filter is cli.Cli { stations as "--station NAME", districts as "--district NAME" }
 
 pub type Unknown = station(Text) | district(Text)
 

@@ -1,0 +1,40 @@
+// Adds up rain, and counts the days behind the sum.
+import ./cell { Millimeters }
+import ./pair { Day }
+
+pub data Tally {
+  rain: Millimeters = 0,
+  measured: Size = 0,
+  fallback: Size = 0,
+  never_reported: Size = 0,
+  damaged: Size = 0,
+}
+
+// Missing days can only raise a total, but a fallback's lost correction could also lower it.
+pub type Certainty = exact | at_least | provisional
+
+pub fn Tally.certainty(self) -> Certainty {
+  if @fallback > 0 { return :provisional }
+  if @never_reported > 0 or @damaged > 0 { :at_least } else { :exact }
+}
+
+pub fn Tally.add(edit self, days: [Day]) {
+  claim @rain.units == (old @rain).units + days.sum(day => measured_tenths(day))
+  claim (@certainty() is :exact)
+    == ((old self).certainty() is :exact
+      and every day in days { day is :measured(reading) and not reading.is_fallback })
+
+  for day in days {
+    if day.rain() is some(rain) { @rain += rain }
+    match day.status() {
+      :measured => @measured += 1
+      :fallback => @fallback += 1
+      :never_reported => @never_reported += 1
+      :damaged => @damaged += 1
+    }
+  }
+}
+
+spec fn measured_tenths(day: Day) -> Int {
+  if day is :measured(reading) { reading.rain.units } else { 0 }
+}
