@@ -17,6 +17,7 @@ type Command =
   | show(Period, Filter)  // list each day's reading, or why there's none
   | totals(Period, Districts)  // add up each district's rain
   | spells(Period, Filter, Dryness)  // list the dry spells, and how long each could be
+  | requests(Period, Filter)  // list the readings to ask for again
 
 data Districts {
   names: List<Text>,  // just this district
@@ -50,6 +51,7 @@ fn run(folder: Path, command: Command) {
     :totals(span, districts) => reports.print_totals(archive.open(folder), districts.names, span)
     :spells(span, filter, dryness) =>
       reports.print_spells(archive.open(folder), filter, span, dryness.dry_below)
+    :requests(span, filter) => reports.print_requests(archive.open(folder), filter, span)
   }
 }
 

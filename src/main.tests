@@ -230,3 +230,25 @@ test "a district's total is exact only if every day is in it" with scenarios {
       .contains("--station")
   })
 }
+
+test "what's missing or in doubt is requested until it's sent again" with scenarios {
+  with_archive(() => {
+    record_series("Lonavala", "2026-01-01", "0 - - 4 5 6 7")
+    overwrite("first", 4, 3, 0xee)
+    overwrite("second", 5, 3, 0xee)
+    week = "requests --station Lonavala --from 2026-01-01 --to 2026-01-07"
+    expect rain(week) == """
+      station,from,to,days,reason
+      Lonavala,2026-01-02,2026-01-03,2,never_reported
+      Lonavala,2026-01-04,2026-01-04,1,fallback
+      Lonavala,2026-01-05,2026-01-06,2,damaged
+
+      """
+
+    record_series("Lonavala", "2026-01-02", "0 0 - 5")
+    expect rows_of(week)
+      == ["Lonavala,2026-01-04,2026-01-04,1,fallback", "Lonavala,2026-01-06,2026-01-06,1,damaged"]
+    record_series("Lonavala", "2026-01-04", "4 - 6")
+    expect rows_of(week) == []
+  })
+}

@@ -5,6 +5,7 @@ import ./archive { Archive }
 import ./cell { Millimeters }
 import ./pair { Day }
 import ./period { Period }
+import ./requests
 import ./spells { Spell, Threshold }
 import ./stations { Filter, Station }
 import ./tables
@@ -105,6 +106,25 @@ pub fn print_totals(source: Archive, districts: [Text], span: Period) {
         never_reported: sum.never_reported,
         damaged: sum.damaged,
       })
+    }
+  )
+}
+
+data RequestRow is csv.Csv { station: Text, from: Date, to: Date, days: Int, reason: pair.Status }
+
+pub fn print_requests(source: Archive, filter: Filter, span: Period) {
+  chosen = source.register.select(filter)
+  tables.print<RequestRow>(
+    add => for (number, station) in chosen {
+      for request in requests.find(source.days(number, span)) {
+        add(RequestRow {
+          station: station.name,
+          from: span.date_at(request.start),
+          to: span.date_at(request.end - 1),
+          days: request.end - request.start,
+          reason: request.reason,
+        })
+      }
     }
   )
 }
