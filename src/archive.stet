@@ -82,6 +82,42 @@ pub fn record(folder: Path, reports: [GaugeReport]) -> Receipt {
   receipt
 }
 
+pub type Part = register | year(Year)
+
+pub Part is Shown {
+  fn text(self) -> Text {
+    match self {
+      :register => "the register"
+      :year(year) => "{year}"
+    }
+  }
+}
+
+fn parts_to_repair(folder: Path, register: Register) -> List<Part> {
+  var parts = List<Part>()
+  if not is_saved_twice(folder, register) { parts.push(:register) }
+  for year in year_files.years_in(folder) {
+    if (YearFiles { folder, year }).needs_repair() { parts.push(:year(year)) }
+  }
+
+  parts
+}
+
+// Gives everything two equal copies again, and returns the parts that needed it.
+pub fn repair(folder: Path) -> List<Part> {
+  _lock = io.lock("{folder}/")
+  register = load_register(folder)
+  parts = parts_to_repair(folder, register)
+  for part in parts {
+    match part {
+      :register => save_register(folder, register)
+      :year(year) => YearFiles { folder, year }.repair()
+    }
+  }
+
+  parts
+}
+
 // An archive that's open for reading. Nothing in it changes until this is dropped.
 pub type Archive { folder: Path, pub readonly register: Register, lock: io.Lock }
 
@@ -100,3 +136,6 @@ pub fn Archive.days(self, station: StationNumber, span: Period) -> List<Day> {
 
   days
 }
+
+pub fn Archive.years(self) -> List<Year> { year_files.years_in(@folder) }
+pub fn Archive.parts_to_repair(self) -> List<Part> { parts_to_repair(@folder, @register) }

@@ -1,5 +1,6 @@
 import cli
 import io
+import system
 import ./archive { GaugeReport }
 import ./period { Period }
 import ./reports
@@ -18,6 +19,8 @@ type Command =
   | totals(Period, Districts)  // add up each district's rain
   | spells(Period, Filter, Dryness)  // list the dry spells, and how long each could be
   | requests(Period, Filter)  // list the readings to ask for again
+  | check  // classify every cell, and exit with 1 if a repair is needed
+  | repair  // give every reading two good copies again
 
 data Districts {
   names: List<Text>,  // just this district
@@ -42,7 +45,25 @@ fn record(folder: Path, file: Path?) {
   Console.print("{receipt.new} new, {receipt.corrected} corrected, {receipt.confirmed} confirmed")
 }
 
-fn run(folder: Path, command: Command) {
+fn names_of(parts: [archive.Part]) -> Text { parts.map(part => part.text()).join(", ") }
+
+fn check(folder: Path) -> u8 {
+  source = archive.open(folder)
+  reports.print_years(source)
+  parts = source.parts_to_repair()
+  if parts.is_empty() { return 0 }
+  io.report(1, "rain: repair is needed for {system.unquoted_line(names_of(parts))}")
+}
+
+fn repair(folder: Path) {
+  parts = archive.repair(folder)
+  Console.print(if parts.is_empty() { "nothing to repair" } else { "repaired {names_of(parts)}" })
+}
+
+fn run(folder: Path, command: Command) -> u8 {
+  // The other commands change no file.
+  claim never uses files except [files.read, io.lock, register, record, repair]
+
   match command {
     :register(file) => register(folder, file?.path())
     :stations => reports.print_stations(archive.open(folder))
@@ -52,11 +73,14 @@ fn run(folder: Path, command: Command) {
     :spells(span, filter, dryness) =>
       reports.print_spells(archive.open(folder), filter, span, dryness.dry_below)
     :requests(span, filter) => reports.print_requests(archive.open(folder), filter, span)
+    :check => return check(folder)
+    :repair => repair(folder)
   }
+
+  0
 }
 
 fn main() -> u8 {
   options = cli.read<Options>("rain") catch e { return cli.report(e) }
-  run(options.archive.path(), options.command) catch e { return io.report(2, "rain: {e}") }
-  0
+  run(options.archive.path(), options.command) catch e { io.report(2, "rain: {e}") }
 }

@@ -1,4 +1,5 @@
 // These tests run the real main on a simulated machine.
+import tasks
 import time { Date }
 import server/scenarios {
   CommandResult, check_all_or_nothing, check_concurrent, read_file_bytes, run_command, write_file,
@@ -250,5 +251,48 @@ test "what's missing or in doubt is requested until it's sent again" with scenar
       == ["Lonavala,2026-01-04,2026-01-04,1,fallback", "Lonavala,2026-01-06,2026-01-06,1,damaged"]
     record_series("Lonavala", "2026-01-04", "4 - 6")
     expect rows_of(week) == []
+  })
+}
+
+test "check counts each kind of day, and repair changes none of them" with scenarios {
+  with_archive(() => {
+    record_series("Lonavala", "2025-12-31", "0 1 2 3")
+    expect rows_of("check") == ["2025,1,0,1094,0", "2026,3,0,1092,0"]
+    expect rain("repair") == "nothing to repair\n"
+
+    overwrite("first", 1, 2, 1)
+    overwrite("second", 2, 2, 1)
+    write_file("archive/stations.second", "")
+    write_file("archive/2030.txt", "someone's notes")
+    counts = "year,measured,fallback,never_reported,damaged\n2025,1,0,1094,0\n2026,1,1,1092,1\n"
+    stderr = "rain: repair is needed for the register, 2026\n"
+    expect run_command("archive check") == CommandResult { exit_code: 1, stdout: counts, stderr }
+    expect rain("repair") == "repaired the register, 2026\n"
+    expect rain("check") == counts
+  })
+}
+
+test "whatever fails during a repair, every day reads as it did" with scenarios {
+  with_archive(() => {
+    record_series("Lonavala", "2026-01-01", "1 2 3 0")
+    overwrite("first", 1, 2, 1)
+    overwrite("second", 2, 2, 1)
+    show = "archive show --station Lonavala --from 2026-01-01 --to 2026-01-05"
+    check_all_or_nothing("archive repair", reads: [show])
+  })
+}
+
+test "a repair doesn't undo a recording made at the same time" with scenarios {
+  with_archive(() => {
+    record_series("Lonavala", "2026-01-01", "1 2")
+    overwrite("second", 1, 1, 1)
+    simulate(only: [], () => {
+      _ = tasks.map(["repair", "record"], command => rain(command, readings([
+        "Lonavala,2026-01-02,5",
+      ])))
+    })
+
+    expect rows_of("totals --district Pune --from 2026-01-01 --to 2026-01-02")
+      == ["Pune,2,6.0,at_least,2,0,2,0"]
   })
 }

@@ -128,3 +128,31 @@ pub fn print_requests(source: Archive, filter: Filter, span: Period) {
     }
   )
 }
+
+data YearRow is csv.Csv {
+  year: Int,
+  measured: Size,
+  fallback: Size,
+  never_reported: Size,
+  damaged: Size,
+}
+
+// Classifies every station's days, in each year that the archive has.
+pub fn print_years(source: Archive) {
+  tables.print<YearRow>(
+    add => for year in source.years() {
+      var sum = Tally {}
+      for (number, _) in source.register.all() {
+        sum.add(source.days(number, period.whole_year(year)))
+      }
+
+      add(YearRow {
+        year,
+        measured: sum.measured,
+        fallback: sum.fallback,
+        never_reported: sum.never_reported,
+        damaged: sum.damaged,
+      })
+    }
+  )
+}

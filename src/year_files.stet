@@ -14,6 +14,19 @@ const unfinished_mark = "unfinished"
 
 fn YearFiles.path(self, extension: Str) -> Path { "{@folder}/{@year.zero_pad(4)}.{extension}" }
 
+// Returns the years that have a file in the folder, in order.
+pub fn years_in(folder: Path) -> List<Year> {
+  var years = io.list_names(folder).filter_map(name => year_named_by(name))
+  years.dedup()
+  years
+}
+
+fn year_named_by(name: Str) -> Year? {
+  (digits, some(extension)) = name.cut('.') else return none
+  is_ours = Side.from_name(extension) is not none or extension == unfinished_mark
+  if is_ours and digits.size == 4 { Year.of(try digits.parse_digits(10)) } else { none }
+}
+
 // A file that's missing reads as one long hole.
 pub type Reader { year: Year, first: io.File?, second: io.File? }
 
