@@ -2,7 +2,8 @@
 import tasks
 import time { Date }
 import server/scenarios {
-  CommandResult, check_all_or_nothing, check_concurrent, read_file_bytes, run_command, write_file,
+  CommandResult, check_all_or_nothing, check_concurrent, power_loss, read_file_bytes, run_command,
+  write_file,
 }
 
 const three_stations = "station,district\nLonavala,Pune\nBaramati,Pune\nKarad,Satara\n"
@@ -294,5 +295,37 @@ test "a repair doesn't undo a recording made at the same time" with scenarios {
 
     expect rows_of("totals --district Pune --from 2026-01-01 --to 2026-01-02")
       == ["Pune,2,6.0,at_least,2,0,2,0"]
+  })
+}
+
+test "whatever fails, a correction leaves the old reading or the new one" with scenarios {
+  with_archive(() => {
+    record_series("Karad", "2026-07-01", "0 0 0")
+    check_all_or_nothing("archive record", input: readings(["Karad,2026-07-02,64.5"]), reads: [
+      "archive spells --station Karad --from 2026-07-01 --to 2026-07-03",
+    ])
+  })
+}
+
+fn amounts_around_new_year() -> List<Text> {
+  rows = rows_of("show --station Karad --from 2025-12-30 --to 2026-01-02")
+  rows.map(row => Text(row.split(',').last() else panic("a row has cells")))
+}
+
+test "an interrupted batch leaves each day old or new, and sending it again finishes it"
+    with scenarios {
+  (before, after) = (["1.0", "2.0", "", ""], ["1.0", "0.0", "7.0", ""])
+  batch = readings(["Karad,2025-12-31,0", "Karad,2026-01-01,7"])
+  with_archive(() => {
+    record_series("Karad", "2025-12-30", "1 2")
+    outcome = simulate(() => run_command("archive record", input: batch))
+    for at, amount in amounts_around_new_year() {
+      expect amount == after[at] or (amount == before[at] and outcome.exit_code != 0)
+    }
+
+    _ = rain("record", batch)
+    power_loss()
+    for at, amount in amounts_around_new_year() { expect amount == after[at] }
+    expect rain("repair") == "nothing to repair\n"
   })
 }

@@ -1,7 +1,50 @@
 #!/bin/sh
-# Runs the built program, $PROGRAM, on a real file system.
+# Runs the built program, $PROGRAM, on a real file system: README.md's session, and then sparseness.
 set -eu
 
-printf 'station,district\nLonavala,Pune\nKarad,Satara\n' > stations.csv
-"$PROGRAM" archive register stations.csv
-"$PROGRAM" archive stations | diff stations.csv -
+rain() { "$PROGRAM" "$@"; }
+
+# Compares what a command prints, after its header, with standard input.
+expect_rows() {
+  "$@" > out < /dev/null
+  tail -n +2 out > rows
+  diff - rows
+}
+
+printf 'station,district\nKarad,Satara\n' | rain monsoon register
+rain monsoon record <<END
+station,date,mm
+Karad,2026-07-01,41.5
+Karad,2026-07-02,0
+Karad,2026-07-03,0
+Karad,2026-07-05,0
+Karad,2026-07-06,12
+END
+
+days='--from 2026-07-01 --to 2026-07-06'
+expect_rows rain monsoon spells $days <<END
+Karad,2026-07-02,2026-07-03,2,4,2026-07-02,2026-07-05,no
+Karad,2026-07-05,2026-07-05,1,4,2026-07-02,2026-07-05,no
+END
+echo 'Satara,1,53.5,at_least,5,0,1,0' | expect_rows rain monsoon totals $days
+echo 'Karad,2026-07-04,2026-07-04,1,never_reported' | expect_rows rain monsoon requests $days
+
+# The cells of 10,000 silent stations lie between the two that have reported, and take no room.
+{ echo station,district; seq -f 'gauge%g,Pune' 10001; } | rain monsoon register
+printf 'station,date,mm\ngauge10001,2026-07-01,0\n' | rain monsoon record
+
+expect_sparse() {
+  for file in monsoon/2026.first monsoon/2026.second; do
+    [ "$(stat -c %s $file)" -gt 50000000 ]
+    [ "$(du -k $file | cut -f1)" -lt 1000 ]
+  done
+}
+
+expect_sparse
+rm monsoon/2026.second
+code=0
+rain monsoon check || code=$?
+[ $code = 1 ]
+rain monsoon repair
+cmp monsoon/2026.first monsoon/2026.second
+expect_sparse
