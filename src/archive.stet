@@ -10,13 +10,15 @@ import ./period { Period }
 import ./stations { Register, Station }
 import ./year_files { Receipt, YearFiles }
 
-pub type Problem = no_register | damaged_register
+pub type Problem = no_register | damaged_register | outdated_register
 
 pub Problem is Shown {
   fn text(self) -> LogLine {
     match self {
       :no_register => "this folder isn't an archive, so register its stations first"
       :damaged_register => "no copy of the register of stations is intact"
+      :outdated_register =>
+        "there are readings from stations that the register has lost, so restore it first"
     }
   }
 }
@@ -48,11 +50,20 @@ fn is_saved_twice(folder: Path, register: Register) -> Bool {
   register_names.all(name => read_if_present("{folder}/{name}") == saved)
 }
 
+// This happens if the register was deleted, or came from an old backup. A new station would then
+// be given another's cells.
+fn has_unclaimed_readings(folder: Path, register: Register) -> Bool {
+  end = register.all().size * layout.cells_per_station
+  year_files.years_in(folder).any(year => YearFiles { folder, year }.reader().has_reading_from(end))
+}
+
 // Creates the archive if it's new.
 pub fn register_stations(folder: Path, list: [Station]) -> List<stations.Change> {
   io.make_folders(folder)
   _lock = io.lock("{folder}/")
   var register = load_register(folder) catch Problem.no_register { Register.new() }
+  if has_unclaimed_readings(folder, register) { fail Problem.outdated_register }
+
   changes = list.map(station => register.put(station))
   save_register(folder, register)
   changes

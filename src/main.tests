@@ -329,3 +329,14 @@ test "an interrupted batch leaves each day old or new, and sending it again fini
     expect rain("repair") == "nothing to repair\n"
   })
 }
+
+test "a new station doesn't inherit the readings of one that an old register lacks" with scenarios {
+  with_archive(() => {
+    backup = read_file_bytes("archive/stations.first") else panic("there's a register")
+    _ = rain("register", "station,district\nWai,Satara\n")
+    record_series("Wai", "2026-12-31", "0")
+    for side in ["first", "second"] { write_file("archive/stations.{side}", backup) }
+    expect refusal("register", "station,district\nBhor,Pune\n")
+      == "there are readings from stations that the register has lost, so restore it first"
+  })
+}

@@ -68,6 +68,14 @@ fn Reader.block_count(self) -> Size {
   max(@first?.size() else 0, @second?.size() else 0).ceil_div(block_size)
 }
 
+pub fn Reader.has_reading_from(self, start: CellIndex) -> Bool {
+  for at in start..@block_count() * cells_per_block by cells_per_block {
+    if @days(at, cells_per_block).any(day => day is :measured(_)) { return true }
+  }
+
+  false
+}
+
 fn Reader.is_block_at_rest(self, number: Size) -> Bool {
   start = number * cells_per_block
   for at, cells in @pairs(start, cells_per_block) {
