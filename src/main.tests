@@ -340,3 +340,61 @@ test "a new station doesn't inherit the readings of one that an old register lac
       == "there are readings from stations that the register has lost, so restore it first"
   })
 }
+
+type DayOfWeek = Int where 0 <= it < 7
+type Event = dry(DayOfWeek) | wet(DayOfWeek) | wiped(DayOfWeek) | garbled(DayOfWeek) | repair
+
+// Tries every way that the missing days could have gone, and returns the shortest and the longest
+// dry spell around this day.
+fn lengths_by_trial(week: [Int?], day: Int) -> Text {
+  lengths = List
+    .filled_by(1 << week.size, guesses => {
+      was_dry = List.filled_by(week.size, at => (week[at] else ((guesses >> at) & 1)) == 0)
+      var start = day, end = day
+      while was_dry.get(start - 1) == true { start -= 1 }
+      while was_dry.get(end) == true { end += 1 }
+      end - start
+    })
+    .sorted()
+  "{lengths[0]},{lengths[lengths.size - 1]}"
+}
+
+fn cells_of(row: Str, first: Size, last: Size) -> Text {
+  row.split(',').list()[first..last + 1].join(",")
+}
+
+test "the reports match a plain model of one week" (events: List<Event>) with scenarios {
+  with_archive(() => {
+    record_series("Lonavala", "2026-01-01", "0 0 0 0 0 0 0")
+    var week: List<Int?> = List.filled(7, some(0))
+    for event in events {
+      match event {
+        :dry(at) | :wet(at) => {
+          mm = if event is :dry(_) { 0 } else { 3 }
+          record_series("Lonavala", "2026-01-0{at + 1}", "{mm}")
+          week[at] = mm
+        }
+        :wiped(at) | :garbled(at) => {
+          byte: u8 = if event is :wiped(_) { 0 } else { 7 }
+          for side in ["first", "second"] { overwrite(side, at + 1, 1, byte) }
+          week[at] = none
+        }
+        :repair => _ = rain("repair")
+      }
+    }
+
+    var expected_spells = List<Text>()
+    for at, mm in week {
+      if mm == 0 and (at == 0 or week[at - 1] != 0) {
+        expected_spells.push(lengths_by_trial(week, at))
+      }
+    }
+
+    dates = "--from 2026-01-01 --to 2026-01-07"
+    expect rows_of("spells {dates}").map(row => cells_of(row, 3, 4)) == expected_spells
+    expect cells_of(rows_of("totals {dates}")[0], 2, 2) == "{3 * week.count(mm => mm == 3)}.0"
+    requested =
+      rows_of("requests {dates} --station Lonavala").filter_map(row => cells_of(row, 3, 3).to_int())
+    expect requested.sum() == week.count(mm => mm is none)
+  })
+}
