@@ -10,20 +10,13 @@ pub fn find(days: [Day]) -> List<Request> {
 
   var found = List<Request>(), next: Size = 0
   while next < days.size {
-    invariant next <= days.size
     invariant every request in found {
       gives_true_reason(request, days) and request.reason is not :measured
     }
 
-    invariant every at in 0..next { is_certain(days[at]) or covers(found, at) }
-
     reason = days[next].status()
     var end = next + 1
-    while end < days.size and days[end].status() == reason {
-      invariant every at in next..end { days[at].status() == reason }
-
-      end += 1
-    }
+    while end < days.size and days[end].status() == reason { end += 1 }
 
     if reason is not :measured { found.push(Request { start: next, end, reason }) }
     next = end

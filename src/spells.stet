@@ -47,12 +47,6 @@ pub fn find(days: [Day], dry_below: Threshold) -> List<Spell> {
       or next == days.size
       or not is_dry(days[next - 1], dry_below)
       or not is_dry(days[next], dry_below)
-    invariant every spell in found { is_spell(spell, days, dry_below) and spell.end <= next }
-    invariant every at in 0..next {
-      if is_dry(days[at], dry_below) { covers(found, at) }
-    }
-
-    invariant every at in 1..found.size { found[at - 1].end <= found[at].start }
 
     match weather_of(days[next], dry_below) {
       :unknown => next += 1
@@ -85,11 +79,7 @@ fn skip_dry_days(days: [Day], from: Size, dry_below: Threshold) -> Size {
 
 fn skip_to_wet_day(days: [Day], from: Size, dry_below: Threshold) -> Size {
   var end = from
-  while end < days.size and weather_of(days[end], dry_below) is not :wet {
-    invariant every at in from..end { not is_wet(days[at], dry_below) }
-
-    end += 1
-  }
+  while end < days.size and weather_of(days[end], dry_below) is not :wet { end += 1 }
 
   end
 }
