@@ -60,15 +60,23 @@ test "a repair restores both copies, and remembers what was damaged or fell back
   expect Fs.files["2026.first"] == Fs.files["2026.second"] and Fs.files.size == 2
 }
 
+// A torn write only garbles some sectors, so each sector of the first block has two of these.
+const neighbors: List<CellIndex> = List.filled_by(16, n => CellIndex(16 * n + 8))
+
+fn record_neighbors() { _ = record(neighbors.map(index => (index, Rainfall(1)))) }
+fn are_neighbors_kept() -> Bool { neighbors.all(index => day_at(index).rain() == 1) }
+
 test "a torn write can't take a neighbor's last copy" {
-  _ = record([(1, 1), (2, 2)])
-  spoil("2026.first", 1)
-  spoil("2026.second", 2)
+  record_neighbors()
+  for n, index in neighbors {
+    spoil(if n % 2 == 0 { "2026.first" } else { "2026.second" }, index)
+  }
+
   Disk.garbles_torn_writes = true
   Disk.power_loss_after = each(0..30)
   _ = record([(3, 3)]) catch _ {}
   Disk.restart(each(0..12))
-  expect day_at(1).rain() == 1 and day_at(2).rain() == 2
+  expect are_neighbors_kept()
 }
 
 test "a reading that's sent again after a failed sync reaches the disk" {
@@ -96,6 +104,7 @@ test "through any run of faults, a day has its last accepted reading or a later 
   reports: List<(Place, Rainfall, Fault)>,
 ) {
   Disk.garbles_torn_writes = true
+  record_neighbors()
   var allowed: List<List<Rainfall?>> = [[none], [none], [none]]
   for (place, rain, fault) in reports {
     if fault is :power_cut(step, _) { Disk.power_loss_after = step }
@@ -113,6 +122,7 @@ test "through any run of faults, a day has its last accepted reading or a later 
     expect was_accepted or fault is not :no_fault
     if was_accepted { allowed[Int(place)].clear() }
     allowed[Int(place)].push(rain)
+    expect are_neighbors_kept()
     for other in Place.all { expect allowed[Int(other)].has(day_at(other.index).rain()) }
   }
 }
