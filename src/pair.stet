@@ -13,6 +13,9 @@ pub fn Day.rain(self) -> Rainfall? {
 pub type Status = measured | fallback | never_reported | damaged
 
 pub fn Day.status(self) -> Status {
+  claim (result is :never_reported) == (self is :never_reported)
+  claim (result is :damaged) == (self is :damaged)
+
   match self {
     :measured(reading) => if reading.is_fallback { :fallback } else { :measured }
     :never_reported => :never_reported

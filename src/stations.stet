@@ -74,6 +74,7 @@ pub type Change = added | moved | unchanged
 pub fn Register.put(edit self, station: Station) -> Change {
   // Every station keeps its place, and so its cells.
   claim @districts.keys()[..(old @districts).size] == (old @districts).keys()
+  claim @districts.get(station.name) == station.district
 
   change: Change = match @districts.get(station.name) {
     none => :added
