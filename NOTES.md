@@ -18,3 +18,20 @@
 4. Each dry spell is reported with its shortest and longest possible length, given the missing days.
 5. A district's total has only measured rain in it, and isn't called exact if a day is missing.
 6. Every day that's missing or in doubt is requested again, and no other day is.
+
+## Other rules
+- A reading is 0 to 6553.5 mm, in tenths. A blank, a trace mark or a code such as -99.9 is refused.
+- Any date from the year 0 to 9999 is accepted, even one in the future.
+- One bad line or unknown station refuses the whole input. So does a last line with no newline,
+  since it may have been cut short.
+- If an input has a station and day twice, its last line counts. Otherwise the last run counts.
+- An interrupted `record` may have stored some of its readings and not others.
+- Names are compared exactly, apart from spaces around them in a CSV.
+- Registering a known station under another district moves it there, with all of its history.
+- `register` refuses to run if the register has lost stations that have readings. Restore
+  stations.first and stations.second, or make them by registering the same stations in the same
+  order in a new folder.
+- A day whose two cells were both wiped to zeros reads as never reported.
+- A damaged day stays damaged until it's sent again. After a `repair`, it no longer fails `check`.
+- A file that can't be read stops the command. If it's moved away, `repair` remakes it from its twin.
+- A report keeps writers waiting until all of it has been printed.
