@@ -28,6 +28,8 @@
 - An interrupted `record` may have stored some of its readings and not others.
 - Names are compared exactly, apart from spaces around them in a CSV.
 - Registering a known station under another district moves it there, with all of its history.
+- If the two copies of the register differ, the newer one counts, whichever file it's in. If neither
+  can have grown from the other, every command refuses to run until one is moved away.
 - `register` refuses to run if the register has lost stations that have readings. Restore
   stations.first and stations.second, or make them by registering the same stations in the same
   order in a new folder.

@@ -10,13 +10,15 @@ import ./period { Period }
 import ./stations { Register, Station }
 import ./year_files { Receipt, YearFiles }
 
-pub type Problem = no_register | damaged_register | outdated_register
+pub type Problem = no_register | damaged_register | conflicting_registers | outdated_register
 
 pub Problem is Shown {
   fn text(self) -> LogLine {
     match self {
       :no_register => "this folder isn't an archive, so register its stations first"
       :damaged_register => "no copy of the register of stations is intact"
+      :conflicting_registers =>
+        "stations.first and stations.second disagree, so move the wrong one away and run repair"
       :outdated_register =>
         "there are readings from stations that the register has lost, so restore it first"
     }
@@ -29,16 +31,26 @@ fn read_if_present(path: Path) -> List<u8>? {
   io.read(path) catch io.Error { reason: :missing, .. } { return none }
 }
 
-// The first copy is saved first, so it's never the older one.
+// A crash can leave the second copy behind the first, and either may have come from a backup.
 fn load_register(folder: Path) -> Register {
-  var problem = Problem.no_register
-  for name in register_names {
-    saved = read_if_present("{folder}/{name}") else continue
-    if Register.decode(saved) is some(loaded) { return loaded }
-    problem = :damaged_register
+  // Saving the result over an intact copy loses none of that copy's stations.
+  claim if succeeds {
+    every io.read(_, _) returned saved {
+      if Register.decode(saved) returns some(intact) { stations.keeps_places(result, intact) }
+    }
   }
 
-  fail problem
+  claim if succeeds { io.read.calls.size == 2 }
+
+  first = read_if_present("{folder}/{register_names[0]}")
+  second = read_if_present("{folder}/{register_names[1]}")
+  if first is none and second is none { fail Problem.no_register }
+
+  match (Register.decode(first else []), Register.decode(second else [])) {
+    (some(a), some(b)) => stations.newer_of(a, b) else fail Problem.conflicting_registers
+    (some(only), none) | (none, some(only)) => only
+    (none, none) => fail Problem.damaged_register
+  }
 }
 
 fn save_register(folder: Path, register: Register) {

@@ -341,6 +341,63 @@ test "a new station doesn't inherit the readings of one that an old register lac
   })
 }
 
+fn backup_of(name: Str) -> List<u8> {
+  read_file_bytes("archive/{name}") else panic("the archive has that file")
+}
+
+test "an older copy of the register loses no station, even in a repair" with scenarios {
+  stale = each("stations.first", "stations.second")
+  (command, input) = each(
+    ("repair", ""),
+    ("register", "station,district\n"),
+    ("record", "station,date,mm\nWai,2026-01-02,0\n"),
+  )
+  with_archive(() => {
+    backup = backup_of(stale)
+    _ = rain("register", "station,district\nWai,Satara\n")
+    current = backup_of(stale)
+    _ = rain("record", readings(["Karad,2026-01-01,1", "Wai,2026-01-01,50"]))
+    write_file("archive/{stale}", backup)
+    expect rows_of("totals --district Satara --from 2026-01-01 --to 2026-01-01")
+      == ["Satara,2,51.0,exact,2,0,0,0"]
+    expect run_command("archive check").stderr == "rain: repair is needed for the register\n"
+
+    _ = rain(command, input)
+    expect backup_of("stations.first") == current and backup_of("stations.second") == current
+  })
+}
+
+test "an older copy of the register doesn't move a station back" with scenarios {
+  stale = each("stations.first", "stations.second")
+  with_archive(() => {
+    backup = backup_of(stale)
+    _ = rain("register", "station,district\nKarad,Sangli\n")
+    write_file("archive/{stale}", backup)
+    expect rain("repair") == "repaired the register\n"
+    expect rain("stations") == three_stations.replace("Satara", "Sangli")
+  })
+}
+
+test "registers that give the same cells to different stations are refused" with scenarios {
+  wrong = each("stations.first", "stations.second")
+  with_archive(() => {
+    original = backup_of(wrong)
+    _ = rain("register", "station,district\nBhor,Pune\n")
+    abandoned = backup_of(wrong)
+    for side in ["first", "second"] { write_file("archive/stations.{side}", original) }
+    _ = rain("register", "station,district\nWai,Satara\n")
+    write_file("archive/{wrong}", abandoned)
+    for command in ["stations", "check", "repair", "register"] {
+      expect refusal(command, three_stations)
+        == "stations.first and stations.second disagree, so move the wrong one away and run repair"
+    }
+
+    scenarios.remove_file("archive/{wrong}")
+    expect rain("repair") == "repaired the register\n"
+    expect rain("stations") == "{three_stations}Wai,Satara\n"
+  })
+}
+
 type DayOfWeek = Int where 0 <= it < 7
 type Event = dry(DayOfWeek) | wet(DayOfWeek) | wiped(DayOfWeek) | garbled(DayOfWeek) | repair
 

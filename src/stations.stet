@@ -17,7 +17,10 @@ pub data Station { name: Name, district: Name }
 
 pub Station is csv.Csv { name as "station" }
 
-pub type Register { districts: Map<Name, Name> = Map() }  // Each station's, by its name.
+pub type Register {
+  pub readonly districts: Map<Name, Name> = Map(),  // Each station's, by its name.
+  pub readonly revision: Int = 0,                   // Each station that's added or moved adds one.
+}
 
 Register is Bytes { is_saved = true }
 
@@ -76,14 +79,42 @@ pub fn Register.put(edit self, station: Station) -> Change {
   claim @districts.keys()[..(old @districts).size] == (old @districts).keys()
   claim @districts.get(station.name) == station.district
 
+  // A copy from before a change can be told from a copy from after it.
+  claim @revision > old @revision or identical(self, old self)
+
   change: Change = match @districts.get(station.name) {
     none => :added
     some(district) if district != station.district => :moved
-    some(_) => :unchanged
+    some(_) => return :unchanged
   }
 
   @districts[station.name] = station.district
+  @revision += 1
   change
+}
+
+// Chooses between two intact copies. Returns none if they give the same cells to different
+// stations, or if the newer one lacks a station, since neither can then have grown from the other.
+pub fn newer_of(take first: Register, take second: Register) -> Register? {
+  // No station that either copy knows is lost, or given another's cells.
+  claim if result is some(chosen) { keeps_places(chosen, first) and keeps_places(chosen, second) }
+
+  claim if is_later(first, second) or identical(first, second) { identical(result, some(first)) }
+  claim if is_later(second, first) { identical(result, some(second)) }
+
+  // Copies that were saved before there were revisions all have 0.
+  is_first_older = (first.revision, first.districts.size) < (second.revision, second.districts.size)
+  (older, newer) = if is_first_older { (first, second) } else { (second, first) }
+  names = newer.districts.keys()
+  if names.first_items(older.districts.size) == older.districts.keys() { newer } else { none }
+}
+
+pub spec fn keeps_places(later: Register, earlier: Register) -> Bool {
+  earlier.districts.keys().is_prefix_of(later.districts.keys())
+}
+
+spec fn is_later(later: Register, earlier: Register) -> Bool {
+  later.revision > earlier.revision and keeps_places(later, earlier)
 }
 
 // The saved form begins with a CRC-32C of the rest.

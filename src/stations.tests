@@ -1,3 +1,5 @@
+import codec
+
 test "a register reads back in the same order" (list: List<Station>) {
   var register = Register.new()
   for station in list { _ = register.put(station) }
@@ -15,4 +17,16 @@ test "a register that's changed, cut short or zeroed is refused" {
     expect Register.decode(saved[..at]) is none
     expect Register.decode(List.filled(at + 1, u8(0))) is none
   }
+}
+
+fn saved_as(hex: Str) -> Register {
+  saved = codec.from_hex(hex) else panic("that's hex")
+  Register.decode(saved) else panic("an earlier version's register can be read")
+}
+
+test "of two registers from before there were revisions, the longer is the newer" {
+  shorter = saved_as("444a9a0a816a006241414144")
+  longer = saved_as("ddf2ee9a816a00644141414441424144")
+  expect newer_of(shorter, longer)?.districts.keys() == ["A", "B"]
+  expect newer_of(longer, shorter)?.districts.keys() == ["A", "B"]
 }
