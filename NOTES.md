@@ -30,9 +30,9 @@
 - Registering a known station under another district moves it there, with all of its history.
 - If the two copies of the register differ, the newer one counts, whichever file it's in. If neither
   can have grown from the other, every command refuses to run until one is moved away.
-- `register` refuses to run if the register has lost stations that have readings. Restore
-  stations.first and stations.second, or make them by registering the same stations in the same
-  order in a new folder.
+- `register`, `totals` and `check` refuse to run if the register has lost stations that have
+  readings. The other reports leave those stations out. Restore stations.first and stations.second,
+  or make them by registering the same stations in the same order in a new folder.
 - A day whose two cells were both wiped to zeros reads as never reported.
 - A damaged day stays damaged until it's sent again. After a `repair`, it no longer fails `check`.
 - A file that can't be read stops the command. If it's moved away, `repair` remakes it from its twin.

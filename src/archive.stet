@@ -62,11 +62,15 @@ fn is_saved_twice(folder: Path, register: Register) -> Bool {
   register_names.all(name => read_if_present("{folder}/{name}") == saved)
 }
 
-// This happens if the register was deleted, or came from an old backup. A new station would then
-// be given another's cells.
-fn has_unclaimed_readings(folder: Path, register: Register) -> Bool {
-  end = register.all().size * layout.cells_per_station
-  year_files.years_in(folder).any(year => YearFiles { folder, year }.reader().has_reading_from(end))
+// Stations are lost if the register was deleted, or only an old backup of it is left. A new station
+// would then be given another's cells, and a total that leaves a gauge out could pass for exact.
+fn refuse_lost_stations(folder: Path, register: Register) {
+  end = register.districts.size * layout.cells_per_station
+  for year in year_files.years_in(folder) {
+    if (YearFiles { folder, year }).reader().has_reading_from(end) {
+      fail Problem.outdated_register
+    }
+  }
 }
 
 // Creates the archive if it's new.
@@ -74,7 +78,7 @@ pub fn register_stations(folder: Path, list: [Station]) -> List<stations.Change>
   io.make_folders(folder)
   _lock = io.lock("{folder}/")
   var register = load_register(folder) catch Problem.no_register { Register.new() }
-  if has_unclaimed_readings(folder, register) { fail Problem.outdated_register }
+  refuse_lost_stations(folder, register)
 
   changes = list.map(station => register.put(station))
   save_register(folder, register)
@@ -147,6 +151,13 @@ pub type Archive { folder: Path, pub readonly register: Register, lock: io.Lock 
 pub fn open(folder: Path) -> Archive {
   lock = io.lock("{folder}/", shared: true)
   Archive { folder, register: load_register(folder), lock }
+}
+
+// Opens the archive for a report that adds up all of its stations, or all of a district's.
+pub fn open_complete(folder: Path) -> Archive {
+  source = open(folder)
+  refuse_lost_stations(folder, source.register)
+  source
 }
 
 // Returns each day of the period, in order.

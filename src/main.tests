@@ -398,6 +398,22 @@ test "registers that give the same cells to different stations are refused" with
   })
 }
 
+test "there's no total while the only register lacks a station that has readings" with scenarios {
+  with_archive(() => {
+    backup = backup_of("stations.first")
+    _ = rain("register", "station,district\nWai,Satara\n")
+    _ = rain("record", readings(["Karad,2026-01-01,1", "Wai,2026-01-01,50"]))
+    write_file("archive/stations.first", backup)
+    write_file("archive/stations.second", "rot")
+    for command in ["totals --from 2026-01-01 --to 2026-01-01", "check"] {
+      expect refusal(command)
+        == "there are readings from stations that the register has lost, so restore it first"
+    }
+
+    expect rain("stations") == three_stations
+  })
+}
+
 type DayOfWeek = Int where 0 <= it < 7
 type Event = dry(DayOfWeek) | wet(DayOfWeek) | wiped(DayOfWeek) | garbled(DayOfWeek) | repair
 
