@@ -43,8 +43,18 @@ pub fn Pair.classify(self, address: Address) -> Day {
     reading.is_fallback
   }
 
+  // Of two intact copies that differ, the later revision counts. A tie leaves the day in doubt.
+  claim if @first.decode(address) is :intact(first) and @second.decode(address) is :intact(second) {
+    (if first.revision > second.revision { result == :measured(first) })
+      and (if first.revision < second.revision { result.rain() == second.rain })
+      and (if first.revision == second.revision and first != second {
+        result.status() is :fallback
+      })
+  }
+
   match (@first.decode(address), @second.decode(address)) {
-    (:intact(first), :intact(second)) if first.revision >= second.revision => :measured(first)
+    (:intact(first), :intact(second)) if first == second or first.revision > second.revision =>
+      :measured(first)
     (_, :intact(second)) => :measured(Reading { ..second, is_fallback: true })
     (:intact(first), _) => :measured(first)
     (:blank, :blank) => :never_reported

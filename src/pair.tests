@@ -27,6 +27,12 @@ test "a stale first copy, as from an old backup, doesn't undo a correction" {
     == :measured(Reading { ..later, is_fallback: true })
 }
 
+test "a stale copy doesn't hide that a correction may have been lost" {
+  doubted = Reading { ..earlier, is_fallback: true }
+  expect classify(holding(earlier), holding(doubted)) == :measured(doubted)
+  expect classify(holding(doubted), holding(earlier)) == :measured(doubted)
+}
+
 test "a report fills a gap, corrects a reading or confirms a fallback" {
   expect each(Day.never_reported, Day.damaged).after_report(0) == :measured(earlier)
   expect Day.measured(earlier).after_report(0) == :measured(earlier)
