@@ -34,6 +34,11 @@
   readings. The other reports leave those stations out. Restore stations.first and stations.second,
   or make them by registering the same stations in the same order in a new folder.
 - A day whose two cells were both wiped to zeros reads as never reported.
-- A damaged day stays damaged until it's sent again. After a `repair`, it no longer fails `check`.
+- If one of a year's files comes from a backup, the later reading of each day still counts. It's a
+  fallback if only the second file has it. If the other file's cell is lost too, the backup's reading
+  counts as it stands.
+- If the file `revision` is lost, damaged or out of date, `record` carries on, and relies on the clock
+  to put its readings after those in any backup.
+ damaged until it's sent again. After a `repair`, it no longer fails `check`.
 - A file that can't be read stops the command. If it's moved away, `repair` remakes it from its twin.
 - A report keeps writers waiting until all of it has been printed.

@@ -61,6 +61,9 @@ A file such as 2026.unfinished marks a change under way. If `record` finds one, 
 copies it's about to write over differ, it first rebuilds that year into new files. The register of
 stations is kept twice too, and an flock on the folder makes commands take turns.
 
+A cell also has a revision, which says which of two intact copies is the later. Each run of `record`
+takes the next one from the file `revision`, so they keep rising even for a day that lost both cells.
+
 With 5,000 stations and six years, a day's readings took 0.4 s to record, and totals or spells for
 the whole archive about a second. Loading all 10.6 million readings at once took 7 s and 1.2 GB.
 

@@ -7,6 +7,7 @@ import ./cell { Rainfall }
 import ./layout { CellIndex, StationNumber }
 import ./pair { Day }
 import ./period { Period }
+import ./revisions
 import ./stations { Register, Station }
 import ./year_files { Receipt, YearFiles }
 
@@ -92,6 +93,8 @@ pub GaugeReport is csv.Csv
 // Stores the reports, of which the last for any station and day counts. If one names an unknown
 // station, none is stored.
 pub fn record(folder: Path, reports: [GaugeReport]) -> Receipt {
+  claim before YearFiles.record(_, _, used, _) { revisions.reserve(folder) returned used }
+
   _lock = io.lock("{folder}/")
   register = load_register(folder)
   numbers = Map.of(register.all(), ((number, station)) => (station.name, number))
@@ -104,8 +107,12 @@ pub fn record(folder: Path, reports: [GaugeReport]) -> Receipt {
   // A station gets no cells while only one copy of the register says whose they are.
   if not is_saved_twice(folder, register) { save_register(folder, register) }
 
+  revision = revisions.reserve(folder)
   var receipt = Receipt {}
-  for year, cells in by_year { YearFiles { folder, year }.record(cells, edit receipt) }
+  for year, cells in by_year {
+    YearFiles { folder, year }.record(cells, revision, edit receipt)
+  }
+
   receipt
 }
 

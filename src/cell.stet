@@ -22,7 +22,7 @@ pub type Address = distinct u64
 
 pub data Reading {
   rain: Rainfall,
-  revision: u32,              // Each correction adds one.
+  revision: u32,              // A later report has a higher one.
   is_fallback: Bool = false,  // A later correction may have been lost.
 }
 

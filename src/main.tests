@@ -414,6 +414,39 @@ test "there's no total while the only register lacks a station that has readings
   })
 }
 
+type Mishap = no_mishap | clock_set_back | count_lost | count_garbled | count_stale
+
+test "a stale file doesn't undo a reading that was sent after both cells were lost" with scenarios {
+  stale = each("2026.first", "2026.second")
+  garbage: u8 = each(0, 7)
+  mishap = each(Mishap.all)
+  with_archive(() => {
+    record_series("Lonavala", "2026-01-01", "5")
+    old_count = backup_of("revision")
+    record_series("Lonavala", "2026-01-01", "0")
+    backup = backup_of(stale)
+    for side in ["first", "second"] { overwrite(side, 1, 1, garbage) }
+    match mishap {
+      :no_mishap => {}
+      :clock_set_back => scenarios.move_clock(-24h)
+      :count_lost => scenarios.remove_file("archive/revision")
+      :count_garbled => write_file("archive/revision", "rot and more rot")
+      :count_stale => write_file("archive/revision", old_count)
+    }
+
+    // Without the count, only the clock can put the runs in order.
+    if mishap is :count_lost | :count_garbled | :count_stale { scenarios.move_clock(1m) }
+
+    record_series("Lonavala", "2026-01-01", "40")
+    write_file("archive/{stale}", backup)
+    status = if stale == "2026.first" { "fallback" } else { "measured" }
+    show = "show --station Lonavala --from 2026-01-01 --to 2026-01-01"
+    expect rows_of(show) == ["Lonavala,2026-01-01,{status},40.0"]
+    expect rain("repair") == "repaired 2026\n"
+    expect rows_of(show) == ["Lonavala,2026-01-01,{status},40.0"]
+  })
+}
+
 type DayOfWeek = Int where 0 <= it < 7
 type Event = dry(DayOfWeek) | wet(DayOfWeek) | wiped(DayOfWeek) | garbled(DayOfWeek) | repair
 

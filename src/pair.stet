@@ -80,34 +80,54 @@ pub fn Pair.is_at_rest(self, address: Address) -> Bool {
 pub data OutOfRevisions {}
 
 pub OutOfRevisions is Shown {
-  fn text(self) -> LogLine {
-    "a reading has had as many corrections as its cell can count"
-  }
+  fn text(self) -> LogLine { "the archive has had as many revisions as a cell can count" }
 }
 
-// Returns the day after a gauge has reported this rain. A repeated report changes nothing.
-pub fn Day.after_report(self, rain: Rainfall) -> Day {
+// Returns the day after a gauge has reported this rain, in the run that has this revision. A
+// repeated report changes nothing.
+pub fn Day.after_report(self, rain: Rainfall, revision: u32) -> Day {
   claim if succeeds {
     result is :measured(reading) and reading.rain == rain and not reading.is_fallback
   } else {
     self is :measured(reading) and reading.revision == u32.max_value()
   }
 
-  :measured(earlier) = self else return :measured(Reading { rain, revision: 1 })
+  :measured(earlier) = self else return :measured(Reading { rain, revision })
   if earlier.rain == rain and not earlier.is_fallback { return self }
-  revision = earlier.revision.checked_add(1) else fail OutOfRevisions {}
-  :measured(Reading { rain, revision })
+
+  // The run's revision is only behind the cell's if the count was lost and the clock went back.
+  next = earlier.revision.checked_add(1) else fail OutOfRevisions {}
+  :measured(Reading { rain, revision: max(revision, next) })
+}
+
+// A cell from an earlier run, put back on either side, doesn't undo a report. That holds whatever
+// the day was when the report came, even damaged or wiped.
+pub proof fn stale_copy_undoes_nothing(
+  day: Day,
+  rain: Rainfall,
+  revision: u32,
+  reported: Day,
+  stale: Cell,
+  address: Address,
+) {
+  require (day.after_report(rain, revision) == reported) catch _ { false }
+  require reported != day
+  require if stale.decode(address) is :intact(reading) { reading.revision < revision }
+
+  claim Pair { first: stale, second: reported.to_cell(address) }.classify(address).rain() == rain
+  claim Pair { first: reported.to_cell(address), second: stale }.classify(address).rain() == rain
 }
 
 // These are the states that a report takes a pair through. `torn` is any bytes that fail the check.
 pub proof fn interrupted_report_leaves_old_or_new(
   day: Day,
   rain: Rainfall,
+  revision: u32,
   reported: Day,
   torn: Cell,
   address: Address,
 ) {
-  require (day.after_report(rain) == reported) catch _ { false }
+  require (day.after_report(rain, revision) == reported) catch _ { false }
   require torn.decode(address) is not :intact(_)
 
   claim Pair { first: torn, second: day.to_cell(address) }.classify(address).rain() == day.rain()

@@ -34,14 +34,19 @@ test "a stale copy doesn't hide that a correction may have been lost" {
 }
 
 test "a report fills a gap, corrects a reading or confirms a fallback" {
-  expect each(Day.never_reported, Day.damaged).after_report(0) == :measured(earlier)
-  expect Day.measured(earlier).after_report(0) == :measured(earlier)
-  expect Day.measured(earlier).after_report(12.5) == :measured(later)
-  expect Day.measured(Reading { ..earlier, is_fallback: true }).after_report(0)
+  expect each(Day.never_reported, Day.damaged).after_report(0, 1) == :measured(earlier)
+  expect Day.measured(earlier).after_report(0, 1) == :measured(earlier)
+  expect Day.measured(earlier).after_report(12.5, 1) == :measured(later)
+  expect Day.measured(Reading { ..earlier, is_fallback: true }).after_report(0, 1)
     == :measured(Reading { rain: 0, revision: 2 })
+}
+
+test "a report has its run's revision" {
+  day = each(Day.never_reported, Day.damaged, Day.measured(earlier))
+  expect day.after_report(40, 9) == :measured(Reading { rain: 40, revision: 9 })
 }
 
 test "a revision doesn't wrap around" {
   last = Reading { rain: 0, revision: u32.max_value() }
-  expect Day.measured(last).after_report(1) fails OutOfRevisions {}
+  expect Day.measured(last).after_report(1, 1) fails OutOfRevisions {}
 }

@@ -21,8 +21,15 @@ pub fn Tally.certainty(self) -> Certainty {
 pub fn Tally.add(edit self, days: [Day]) {
   claim @rain.units == (old @rain).units + days.sum(day => measured_tenths(day))
   claim (@certainty() is :exact)
-    == ((old self).certainty() is :exact
-      and every day in days { day is :measured(reading) and not reading.is_fallback })
+    == ((old self).certainty() is :exact and every day in days { is_certain(day) })
+  claim (@certainty() is :provisional)
+    == ((old self).certainty() is :provisional or any day in days { is_fallback(day) })
+
+  // Each day is in one count, which is the one for its kind.
+  claim @measured == old @measured + days.count(day => is_certain(day))
+  claim @fallback == old @fallback + days.count(day => is_fallback(day))
+  claim @never_reported == old @never_reported + days.count(day => day is :never_reported)
+  claim @damaged == old @damaged + days.count(day => day is :damaged)
 
   for day in days {
     if day.rain() is some(rain) { @rain += rain }
@@ -38,3 +45,6 @@ pub fn Tally.add(edit self, days: [Day]) {
 spec fn measured_tenths(day: Day) -> Int {
   if day is :measured(reading) { reading.rain.units } else { 0 }
 }
+
+spec fn is_certain(day: Day) -> Bool { day is :measured(reading) and not reading.is_fallback }
+spec fn is_fallback(day: Day) -> Bool { day is :measured(reading) and reading.is_fallback }

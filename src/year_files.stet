@@ -110,7 +110,12 @@ fn encode_block(year: Year, number: Size, days: [Day]) -> Block {
 }
 
 // Stores the reports in place. When this returns, both copies of each are on the disk.
-pub fn YearFiles.record(self, reports: Map<CellIndex, Rainfall>, edit receipt: Receipt) {
+pub fn YearFiles.record(
+  self,
+  reports: Map<CellIndex, Rainfall>,
+  revision: u32,
+  edit receipt: Receipt,
+) {
   by_block = reports.entry_list().group_by(report => report.key / cells_per_block)
 
   // Writing a block puts all of its cells at risk, so each needs a good copy in the other file.
@@ -126,7 +131,7 @@ pub fn YearFiles.record(self, reports: Map<CellIndex, Rainfall>, edit receipt: R
     for report in block_reports {
       edit day = days[report.key % cells_per_block]
       receipt.count(day, report.value)
-      day = day.after_report(report.value)
+      day = day.after_report(report.value, revision)
     }
 
     if days != before { changed.push(encode_block(@year, number, days)) }

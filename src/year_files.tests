@@ -6,7 +6,7 @@ fn year() -> YearFiles { YearFiles { folder: ".", year: 2026 } }
 
 fn record(reports: [(CellIndex, Rainfall)]) -> Receipt {
   var receipt = Receipt {}
-  year().record(Map.of_pairs(reports), edit receipt)
+  year().record(Map.of_pairs(reports), 1, edit receipt)
   receipt
 }
 

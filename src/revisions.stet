@@ -1,0 +1,56 @@
+// Each run of `record` gets a revision for the readings that it stores. The count is kept apart
+// from the cells, since a day that has lost both of its cells can't say how far its revisions had
+// got, and a backup may still hold any of them. Callers hold the archive's lock.
+import crc
+import io
+import ./pair { OutOfRevisions }
+
+const start_of_2020 = Moment.from_seconds(1_577_836_800)
+
+// However far ahead the clock is, half of the revisions are left to count with.
+const max_from_clock = 1 << 31
+
+// The count never falls behind the clock, which carries it on if its file is lost or out of date.
+fn following(last: u32?, now: Moment) -> u32 {
+  claim if succeeds { result > (last else 0) } else { last == u32.max_value() }
+  claim if succeeds {
+    result == Int(last else 0) + 1 or result <= u32.max_value() / 2 + 1
+  }
+
+  counted = (last else 0).checked_add(1) else fail OutOfRevisions {}
+  max(counted, u32((now - start_of_2020).seconds().clamp(0, max_from_clock)))
+}
+
+// With a seed of 0, a file of 0xff bytes would pass, and leave no revision to give out.
+fn checksum_of(revision: u32) -> u32 { crc.crc32c(1, revision.le_bytes()) }
+
+// The file has the last revision that was given out, and then its CRC-32C.
+fn encode(revision: u32) -> [u8; 8] {
+  claim decode(result) == revision
+
+  (u64(revision) | (u64(checksum_of(revision)) << 32)).le_bytes()
+}
+
+fn decode(saved: [u8]) -> u32? {
+  revision = try saved.le32(0)
+  if saved.le32(4) == checksum_of(revision) { revision } else { none }
+}
+
+// Returns a revision above the last that was given out, once the disk has a note of it.
+pub fn reserve(folder: Path) -> u32 {
+  claim if succeeds {
+    every io.read(_, _) returned saved { result > (decode(saved) else 0) }
+  }
+
+  claim if succeeds {
+    any io.save(_, saved, durable) returned _ { decode(saved) == result and durable }
+  }
+
+  claim before io.save(target, _, _) { io.read(target) called }
+
+  path: Path = "{folder}/revision"
+  saved = io.read(path) catch io.Error { reason: :missing, .. } { List<u8>() }
+  revision = following(decode(saved), Clock.now())
+  io.save(path, encode(revision))
+  revision
+}
