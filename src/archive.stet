@@ -9,6 +9,7 @@ import ./pair { Day }
 import ./period { Period }
 import ./revisions
 import ./stations { Register, Station }
+import ./stored { Stored }
 import ./year_files { Receipt, YearFiles }
 
 pub type Problem = no_register | damaged_register | conflicting_registers | outdated_register
@@ -169,13 +170,44 @@ pub fn open_complete(folder: Path) -> Archive {
 
 // Returns each day of the period, in order.
 pub fn Archive.days(self, station: StationNumber, span: Period) -> List<Day> {
+  claim never uses files except [files.read]
+  claim if succeeds { result.size == span.offset_of(span.to) + 1 }
+  claim every date: Date {
+    if succeeds and span.has(date) { @has(station, date, result[span.offset_of(date)]) }
+  }
+
   var days = List<Day>()
-  for part in span.by_year() {
-    reader = YearFiles { folder: @folder, year: part.from.year }.reader()
-    days.append(reader.days(layout.index_of(station, part.from), part.size()))
+  parts = span.by_year()
+  for at, part in parts {
+    invariant days.size == if at == 0 { 0 } else { span.offset_of(parts[at - 1].to) + 1 }
+    invariant every date: Date {
+      if 0 <= span.offset_of(date) < days.size { @has(station, date, days[span.offset_of(date)]) }
+    }
+
+    days.append(@days_in_one_year(station, part))
   }
 
   days
+}
+
+fn Archive.days_in_one_year(self, station: StationNumber, span: Period) -> List<Day> {
+  require span.from.year == span.to.year
+  claim if succeeds { result.size == span.offset_of(span.to) + 1 }
+  claim every date: Date {
+    if succeeds and span.has(date) { @has(station, date, result[span.offset_of(date)]) }
+  }
+
+  reader = YearFiles { folder: @folder, year: span.from.year }.reader()
+  reader.days(layout.index_of(station, span.from), span.size())
+}
+
+// Whatever that year's files hold, this station's cells for this date read as `day`.
+pub spec fn Archive.has(self, station: StationNumber, date: Date, day: Day) -> Bool {
+  every contents: Stored {
+    if (YearFiles { folder: @folder, year: date.year }).hold(contents) {
+      contents.has(date.year, stored.place_of(station, date), day)
+    }
+  }
 }
 
 pub fn Archive.years(self) -> List<Year> { year_files.years_in(@folder) }

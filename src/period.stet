@@ -8,10 +8,20 @@ pub data Period {
 
 pub Period is cli.Cli { from as "--from DATE", to as "--to DATE" }
 
-pub fn Period.size(self) -> Size { time.days_between(@from, @to) + 1 }
+pub fn Period.size(self) -> Size {
+  claim result == @offset_of(@to) + 1
+
+  time.days_between(@from, @to) + 1
+}
+
+// How many days into the period a date is.
+pub spec fn Period.offset_of(self, date: Date) -> Int { date.day_number() - @from.day_number() }
+
+pub spec fn Period.has(self, date: Date) -> Bool { 0 <= @offset_of(date) <= @offset_of(@to) }
 
 pub fn Period.date_at(self, offset: Size) -> Date {
   require offset < @size()
+  claim @offset_of(result) == offset
 
   Date.from_day_number(@from.day_number() + offset)
 }
@@ -22,6 +32,13 @@ pub fn whole_year(year: Year) -> Period {
 
 // Cuts the period at each new year.
 pub fn Period.by_year(self) -> List<Period> {
+  claim result.size > 0 and result[0].from == @from and result[result.size - 1].to == @to
+  claim every at in 1..result.size {
+    @offset_of(result[at].from) == @offset_of(result[at - 1].to) + 1
+  }
+
+  claim every part in result { part.from.year == part.to.year }
+
   var parts = List<Period>()
   for year in @from.year..=@to.year {
     whole = whole_year(year)

@@ -4,6 +4,7 @@ import time { Year }
 import ./cell { Rainfall }
 import ./layout { CellIndex, address_of, block_size, cells_per_block }
 import ./pair { Day, Pair }
+import ./stored { Stored }
 
 pub data YearFiles { folder: Path, year: Year }
 
@@ -31,6 +32,12 @@ fn year_named_by(name: Str) -> Year? {
 pub type Reader { year: Year, first: io.File?, second: io.File? }
 
 pub fn YearFiles.reader(self) -> Reader {
+  claim if succeeds {
+    result.year == @year
+      and was_opened(result.first, @path(Side.first.name))
+      and was_opened(result.second, @path(Side.second.name))
+  }
+
   Reader {
     year: @year,
     first: open_if_present(@path(Side.first.name)),
@@ -42,20 +49,75 @@ fn open_if_present(path: Path) -> io.File? {
   io.open(path) catch io.Error { reason: :missing, .. } { return none }
 }
 
+// Only a file that's missing goes unread.
+spec fn was_opened(file: io.File?, path: Path) -> Bool {
+  if file is some(present) {
+    present.name == path.display()
+  } else {
+    any io.open(tried) failed e { tried == path and e.reason is :missing }
+  }
+}
+
+// Every read of this year's files has agreed with these contents.
+pub spec fn YearFiles.hold(self, contents: Stored) -> Bool {
+  every YearFiles.reader(opened) returned reader { opened != self or reader.sees(contents) }
+}
+
+spec fn Reader.sees(self, contents: Stored) -> Bool {
+  reads_as(@first, contents.first) and reads_as(@second, contents.second)
+}
+
+spec fn reads_as(file: io.File?, bytes: [u8]) -> Bool {
+  if file is some(present) { io.holds(present.name, bytes) } else { bytes.is_empty() }
+}
+
 // What lies past the end of the file is a hole too.
 fn read_cells(file: io.File?, start: CellIndex, count: Size) -> List<u8> {
+  claim if succeeds { result.size == 16 * count }
+  claim every contents: List<u8> {
+    if succeeds and reads_as(file, contents) { stored.is_excerpt(result, contents, start) }
+  }
+
   var bytes = List.filled(count * cell.size, u8(0))
-  if file is some(present) { _ = present.read_at(start * cell.size, edit bytes) }
+  present = file else return bytes
+  size_read = present.read_at(start * cell.size, edit bytes)
+  bytes[size_read..].fill(0)  // A short read doesn't promise to leave the rest alone.
   bytes
 }
 
 fn Reader.pairs(self, start: CellIndex, count: Size) -> List<Pair> {
+  claim if succeeds { result.size == count }
+  claim every contents: Stored {
+    if succeeds and @sees(contents) {
+      every at, cells in result { cells == contents.pair_at(start + at) }
+    }
+  }
+
   first = read_cells(@first, start, count)
   second = read_cells(@second, start, count)
+  prove every contents: Stored {
+    if @sees(contents) {
+      every at in 0..count {
+        Pair { first: cell.load(first, at), second: cell.load(second, at) }
+          == contents.pair_at(start + at)
+      }
+    }
+  } by {
+    stored.excerpt_has_the_same_cells(first, contents.first, start, count)
+    stored.excerpt_has_the_same_cells(second, contents.second, start, count)
+  }
+
   List.filled_by(count, at => Pair { first: cell.load(first, at), second: cell.load(second, at) })
 }
 
 pub fn Reader.days(self, start: CellIndex, count: Size) -> List<Day> {
+  claim if succeeds { result.size == count }
+  claim every contents: Stored {
+    if succeeds and @sees(contents) {
+      every at, day in result { contents.has(@year, start + at, day) }
+    }
+  }
+
   pairs = @pairs(start, count)
   List.filled_by(count, at => pairs[at].classify(address_of(@year, start + at)))
 }
