@@ -13,6 +13,7 @@ pub fn Day.rain(self) -> Rainfall? {
 pub type Status = measured | fallback | never_reported | damaged
 
 pub fn Day.status(self) -> Status {
+  claim (result is :fallback) == (self is :measured(reading) and reading.is_fallback)
   claim (result is :never_reported) == (self is :never_reported)
   claim (result is :damaged) == (self is :damaged)
 

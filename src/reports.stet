@@ -15,9 +15,27 @@ pub fn print_stations(source: Archive) {
   tables.print<Station>(add => for (_, station) in source.register.all() { add(station) })
 }
 
+// The days that were read last are this station's, for this period, and it was asked for.
+spec fn were_read(days: [Day], name: Str, source: Archive, filter: Filter, span: Period) -> Bool {
+  last Archive.days(_, number, asked) returned got
+    and got == days
+    and asked == span
+    and any station: Station {
+      station.name == name and source.register.has(number, station) and filter.asks_for(station)
+    }
+}
+
 data DayRow is csv.Csv { station: Text, date: Date, status: pair.Status, mm: Millimeters? }
 
 pub fn print_days(source: Archive, filter: Filter, span: Period) {
+  claim before csv.Writer.write_record<DayRow>(_, row) {
+    last Archive.days returned days
+      and were_read(days, row.station, source, filter, span)
+      and days.get(span.offset_of(row.date)) is some(day)
+      and row.status == day.status()
+      and row.mm == day.rain()
+  }
+
   chosen = source.register.select(filter)
   tables.print<DayRow>(
     add => for (number, station) in chosen {
@@ -54,7 +72,20 @@ data SpellRow is csv.Csv {
   beyond_period: OpenEnds,
 }
 
+spec fn SpellRow.describes(self, spell: Spell, span: Period) -> Bool {
+  span.offset_of(@from) == spell.start
+    and span.offset_of(@to) + 1 == spell.end
+    and span.offset_of(@earliest_from) == spell.earliest_start
+    and span.offset_of(@latest_to) + 1 == spell.latest_end
+    and @shortest == time.days_between(@from, @to) + 1
+    and @longest == time.days_between(@earliest_from, @latest_to) + 1
+    and (@beyond_period is :before | :both) == (@earliest_from == span.from)
+    and (@beyond_period is :after | :both) == (@latest_to == span.to)
+}
+
 fn spell_row(station: Station, spell: Spell, span: Period) -> SpellRow {
+  claim result.station == station.name and result.describes(spell, span)
+
   SpellRow {
     station: station.name,
     from: span.date_at(spell.start),
@@ -68,6 +99,12 @@ fn spell_row(station: Station, spell: Spell, span: Period) -> SpellRow {
 }
 
 pub fn print_spells(source: Archive, filter: Filter, span: Period, dry_below: Threshold) {
+  claim before csv.Writer.write_record<SpellRow>(_, row) {
+    last spells.find(days, dry_below) returned found
+      and were_read(days, row.station, source, filter, span)
+      and any spell in found { row.describes(spell, span) }
+  }
+
   chosen = source.register.select(filter)
   tables.print<SpellRow>(
     add => for (number, station) in chosen {
@@ -112,7 +149,20 @@ pub fn print_totals(source: Archive, districts: [Text], span: Period) {
 
 data RequestRow is csv.Csv { station: Text, from: Date, to: Date, days: Int, reason: pair.Status }
 
+spec fn RequestRow.describes(self, request: requests.Request, span: Period) -> Bool {
+  span.offset_of(@from) == request.start
+    and span.offset_of(@to) + 1 == request.end
+    and @days == time.days_between(@from, @to) + 1
+    and @reason == request.reason
+}
+
 pub fn print_requests(source: Archive, filter: Filter, span: Period) {
+  claim before csv.Writer.write_record<RequestRow>(_, row) {
+    last requests.find(days) returned found
+      and were_read(days, row.station, source, filter, span)
+      and any request in found { row.describes(request, span) }
+  }
+
   chosen = source.register.select(filter)
   tables.print<RequestRow>(
     add => for (number, station) in chosen {

@@ -26,7 +26,17 @@ Register is Bytes { is_saved = true }
 
 pub fn Register.new() -> Register { Register {} }
 
+// This is the station whose cells have this number.
+pub spec fn Register.has(self, number: StationNumber, station: Station) -> Bool {
+  @districts.entry_list().get(Int(number)) is some(entry)
+    and entry.key == station.name
+    and entry.value == station.district
+}
+
 pub fn Register.all(self) -> List<(StationNumber, Station)> {
+  claim result.size == @districts.size
+  claim every at, (number, station) in result { Int(number) == at and @has(number, station) }
+
   var numbered = List<(StationNumber, Station)>()
   for name, district in @districts {
     numbered.push((StationNumber(numbered.size), Station { name, district }))
@@ -43,6 +53,12 @@ pub data Filter {
 
 pub Filter is cli.Cli { stations as "--station NAME", districts as "--district NAME" }
 
+pub spec fn Filter.asks_for(self, station: Station) -> Bool {
+  @stations.size + @districts.size == 0
+    or @stations.has(station.name)
+    or @districts.has(station.district)
+}
+
 pub type Unknown = station(Text) | district(Text)
 
 pub Unknown is Shown {
@@ -55,6 +71,10 @@ pub Unknown is Shown {
 }
 
 pub fn Register.select(self, filter: Filter) -> List<(StationNumber, Station)> {
+  claim if succeeds {
+    result == @all().filter(((_, station)) => filter.asks_for(station))
+  }
+
   if filter.stations.is_empty() and filter.districts.is_empty() { return @all() }
 
   // A misspelled name mustn't look like a place with nothing to report.
