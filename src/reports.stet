@@ -3,6 +3,7 @@ import csv
 import time { Date }
 import ./archive { Archive }
 import ./cell { Millimeters }
+import ./layout { StationNumber }
 import ./pair { Day }
 import ./period { Period }
 import ./requests
@@ -126,24 +127,76 @@ data TotalRow is csv.Csv {
   damaged: Size,
 }
 
+spec fn TotalRow.sums_up(self, days: [Day]) -> Bool {
+  @total_mm.units == days.sum(day => tally.measured_tenths(day))
+    and @measured == days.count(day => tally.is_certain(day))
+    and @fallback == days.count(day => tally.is_fallback(day))
+    and @never_reported == days.count(day => day is :never_reported)
+    and @damaged == days.count(day => day is :damaged)
+    and (@total_is is :exact) == (every day in days { tally.is_certain(day) })
+    and (@total_is is :provisional) == (any day in days { tally.is_fallback(day) })
+}
+
+spec fn days_read() -> [Day] { Archive.days.calls.flat_map(call => call.result else []) }
+
+fn tally_of(source: Archive, members: [(StationNumber, Station)], span: Period) -> Tally {
+  // Each member's days are read once, and no others.
+  claim before Archive.days(_, number, asked) {
+    asked == span and members.get(Archive.days.calls.size) is some(member) and member.0 == number
+  }
+
+  claim if succeeds {
+    Archive.days.calls.size == members.size and result.counts(days_read())
+  }
+
+  var sum = Tally {}
+  for at, (number, _) in members {
+    invariant Archive.days.calls.size == at and sum.counts(days_read())
+
+    sum.add(source.days(number, span))
+  }
+
+  sum
+}
+
+fn total_row(
+  source: Archive,
+  district: Str,
+  members: [(StationNumber, Station)],
+  span: Period,
+) -> TotalRow {
+  claim if succeeds {
+    result.district == district and result.stations == members.size and result.sums_up(days_read())
+  }
+
+  claim before tally_of(_, counted, asked) { counted == members and asked == span }
+
+  sum = tally_of(source, members, span)
+  TotalRow {
+    district,
+    stations: members.size,
+    total_mm: sum.rain,
+    total_is: sum.certainty(),
+    measured: sum.measured,
+    fallback: sum.fallback,
+    never_reported: sum.never_reported,
+    damaged: sum.damaged,
+  }
+}
+
 pub fn print_totals(source: Archive, districts: [Text], span: Period) {
-  filter = Filter { stations: [], districts }
-  by_district = source.register.select(filter).group_by(((_, station)) => station.district)
+  // A row adds up all of its district's stations, and no others.
+  claim before csv.Writer.write_record<TotalRow>(_, row) {
+    last total_row returned made and made == row
+  }
+
+  claim before total_row(_, district, members, asked) {
+    asked == span and members == stations.in_district(source.register.all(), district)
+  }
+
+  by_district = source.register.by_district(districts)
   tables.print<TotalRow>(
-    add => for district, members in by_district {
-      var sum = Tally {}
-      for (number, _) in members { sum.add(source.days(number, span)) }
-      add(TotalRow {
-        district,
-        stations: members.size,
-        total_mm: sum.rain,
-        total_is: sum.certainty(),
-        measured: sum.measured,
-        fallback: sum.fallback,
-        never_reported: sum.never_reported,
-        damaged: sum.damaged,
-      })
-    }
+    add => for district, members in by_district { add(total_row(source, district, members, span)) }
   )
 }
 
@@ -191,11 +244,7 @@ data YearRow is csv.Csv {
 pub fn print_years(source: Archive) {
   tables.print<YearRow>(
     add => for year in source.years() {
-      var sum = Tally {}
-      for (number, _) in source.register.all() {
-        sum.add(source.days(number, period.whole_year(year)))
-      }
-
+      sum = tally_of(source, source.register.all(), period.whole_year(year))
       add(YearRow {
         year,
         measured: sum.measured,

@@ -91,6 +91,42 @@ pub fn Register.select(self, filter: Filter) -> List<(StationNumber, Station)> {
   )
 }
 
+pub spec fn in_district(
+  list: [(StationNumber, Station)],
+  district: Str,
+) -> [(StationNumber, Station)] {
+  list.filter(((_, station)) => station.district == district)
+}
+
+// Returns the stations of each district that's named, or of every district if none is.
+pub fn Register.by_district(self, names: [Text]) -> Map<Name, List<(StationNumber, Station)>> {
+  claim if succeeds {
+    every district, members in result { members == in_district(@all(), district) }
+  }
+
+  filter = Filter { stations: [], districts: names }
+  chosen = @select(filter)
+  groups = chosen.group_by(((_, station)) => station.district)
+  prove every district, members in groups { members == in_district(@all(), district) } by {
+    prove members == in_district(chosen, district) and members.size > 0
+    prove members[0].1.district == district and filter.asks_for(members[0].1)
+    filter_keeps_whole_district(@all(), filter, district)
+  }
+
+  groups
+}
+
+proof fn filter_keeps_whole_district(
+  list: [(StationNumber, Station)],
+  filter: Filter,
+  district: Text,
+) {
+  require filter.stations.is_empty(), filter.districts.is_empty() or filter.districts.has(district)
+
+  claim in_district(list.filter(((_, station)) => filter.asks_for(station)), district)
+    == in_district(list, district)
+}
+
 pub type Change = added | moved | unchanged
 
 // Adds a station, or moves a known one to another district.

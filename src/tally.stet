@@ -42,9 +42,29 @@ pub fn Tally.add(edit self, days: [Day]) {
   }
 }
 
-spec fn measured_tenths(day: Day) -> Int {
+pub spec fn measured_tenths(day: Day) -> Int {
   if day is :measured(reading) { reading.rain.units } else { 0 }
 }
 
-spec fn is_certain(day: Day) -> Bool { day is :measured(reading) and not reading.is_fallback }
-spec fn is_fallback(day: Day) -> Bool { day is :measured(reading) and reading.is_fallback }
+pub spec fn is_certain(day: Day) -> Bool { day is :measured(reading) and not reading.is_fallback }
+pub spec fn is_fallback(day: Day) -> Bool { day is :measured(reading) and reading.is_fallback }
+
+// This is the tally of just these days.
+pub spec fn Tally.counts(self, days: [Day]) -> Bool {
+  @rain.units == days.sum(day => measured_tenths(day))
+    and @measured == days.count(day => is_certain(day))
+    and @fallback == days.count(day => is_fallback(day))
+    and @never_reported == days.count(day => day is :never_reported)
+    and @damaged == days.count(day => day is :damaged)
+}
+
+// Whatever fell on the days that are missing or in doubt, `exact` and `at_least` don't mislead.
+pub proof fn total_is_honest(sum: Tally, days: [Day], tenths_that_fell: [Size]) {
+  require sum.counts(days), tenths_that_fell.size == days.size
+  require every at, day in days {
+    if is_certain(day) { tenths_that_fell[at] == measured_tenths(day) }
+  }
+
+  claim if sum.certainty() is :exact { tenths_that_fell.sum() == sum.rain.units }
+  claim if sum.certainty() is :at_least { tenths_that_fell.sum() >= sum.rain.units }
+}
