@@ -31,6 +31,18 @@ pub spec fn Stored.has(self, year: Year, index: Int, day: Day) -> Bool {
   0 <= index < 1 << 48 and day == @pair_at(index).classify(layout.address_of(year, index))
 }
 
+pub spec fn Stored.is_block_at_rest(self, year: Year, number: Int) -> Bool {
+  every index in 256 * number..256 * (number + 1) { @is_at_rest(year, index) }
+}
+
+// The proof about a torn correction starts from such a pair.
+spec fn Stored.is_at_rest(self, year: Year, index: Int) -> Bool {
+  if not (0 <= index < 1 << 48) { return false }
+  (cells, address) = (@pair_at(index), layout.address_of(year, index))
+  settled = cells.classify(address).to_cell(address)
+  cells.first == settled and cells.second == settled
+}
+
 pub spec fn place_of(station: StationNumber, date: Date) -> Int {
   366 * Int(station) + date.day_of_year() - 1
 }

@@ -139,6 +139,10 @@ pub fn Reader.has_reading_from(self, start: CellIndex) -> Bool {
 }
 
 fn Reader.is_block_at_rest(self, number: Size) -> Bool {
+  claim every contents: Stored {
+    if succeeds and result and @sees(contents) { contents.is_block_at_rest(@year, number) }
+  }
+
   start = number * cells_per_block
   for at, cells in @pairs(start, cells_per_block) {
     if not cells.is_at_rest(address_of(@year, start + at)) { return false }
@@ -158,10 +162,11 @@ fn Receipt.count(edit self, day: Day, reported: Rainfall) {
   }
 }
 
-data Block { number: Size, bytes: List<u8> }
+data Block { number: Size, bytes: List<u8> } where bytes.size == block_size
 
 fn encode_block(year: Year, number: Size, days: [Day]) -> Block {
   require days.size == cells_per_block
+  claim result.number == number
 
   var bytes = List.filled(block_size, u8(0))
   for at, day in days {
@@ -178,6 +183,31 @@ pub fn YearFiles.record(
   revision: u32,
   edit receipt: Receipt,
 ) {
+  claim never uses files except [
+    files.read,
+    YearFiles.begin_change,
+    YearFiles.rebuild,
+    YearFiles.write_both,
+    YearFiles.end_change,
+  ]
+
+  // It only writes in place after a rebuild, or over blocks that it found at rest.
+  claim before YearFiles.write_both(files, blocks) {
+    files == self
+      and (YearFiles.rebuild(self) returned _
+        or any YearFiles.is_unsafe_to_write(checked, numbers) returned false {
+          checked == self and every block in blocks { numbers.has(block.number) }
+        })
+  }
+
+  // The mark is there for the whole change, and stays while that or an earlier one is unfinished.
+  claim before YearFiles.rebuild(_) { @is_marked() }
+  claim before YearFiles.write_both(_, _) { @is_marked() }
+  claim before YearFiles.end_change(_) {
+    YearFiles.write_both never failed
+      and (YearFiles.rebuild(self) returned _ or YearFiles.is_unsafe_to_write(self) returned false)
+  }
+
   by_block = reports.entry_list().group_by(report => report.key / cells_per_block)
 
   // Writing a block puts all of its cells at risk, so each needs a good copy in the other file.
@@ -185,12 +215,26 @@ pub fn YearFiles.record(
   @begin_change()
   if must_rebuild { @rebuild() }
 
-  reader = @reader()
+  changed = @reader().changed_blocks(by_block, revision, edit receipt)
+  if not changed.is_empty() { @write_both(changed) }
+  @end_change()
+}
+
+fn Reader.changed_blocks(
+  self,
+  by_block: Map<Int, List<MapEntry<CellIndex, Rainfall>>>,
+  revision: u32,
+  edit receipt: Receipt,
+) -> List<Block> {
+  claim if succeeds {
+    every block in result { by_block.has(block.number) }
+  }
+
   var changed = List<Block>()
-  for number, block_reports in by_block {
-    before = reader.block_days(number)
+  for number, reports in by_block {
+    before = @block_days(number)
     var days = copy before
-    for report in block_reports {
+    for report in reports {
       edit day = days[report.key % cells_per_block]
       receipt.count(day, report.value)
       day = day.after_report(report.value, revision)
@@ -199,16 +243,40 @@ pub fn YearFiles.record(
     if days != before { changed.push(encode_block(@year, number, days)) }
   }
 
-  if not changed.is_empty() { @write_both(changed) }
-  @end_change()
+  changed
 }
 
-fn YearFiles.begin_change(self) { _ = io.open_to_write(@path(unfinished_mark)) }
+fn YearFiles.begin_change(self) {
+  claim if succeeds {
+    io.open_to_write(@path(unfinished_mark), create: true, durable: true) returned _
+  }
+
+  _ = io.open_to_write(@path(unfinished_mark))
+}
+
 fn YearFiles.end_change(self) { io.remove(@path(unfinished_mark)) }
+
+spec fn YearFiles.is_marked(self) -> Bool {
+  YearFiles.begin_change(self) returned _ and YearFiles.end_change never called
+}
+
+spec fn is_synced(path: Path) -> Bool {
+  io.File.write_at never failed
+    and io.File.sync never failed
+    and any io.File.sync(file) returned _ { file.name == path.display() }
+}
 
 // After a kill or a failed sync, bytes that never reached the disk can still read back from the
 // page cache, and syncing again may not save them. Only the mark shows that.
 fn YearFiles.is_unsafe_to_write(self, block_numbers: [Int]) -> Bool {
+  claim never uses files except [files.read]
+  claim if succeeds and not result { io.exists(@path(unfinished_mark)) returned false }
+  claim every contents: Stored {
+    if succeeds and not result and @hold(contents) {
+      every number in block_numbers { contents.is_block_at_rest(@year, number) }
+    }
+  }
+
   if io.exists(@path(unfinished_mark)) { return true }
   reader = @reader()
   block_numbers.any(number => not reader.is_block_at_rest(number))
@@ -221,6 +289,8 @@ fn YearFiles.write_both(self, blocks: [Block]) {
   }
 
   claim if succeeds { YearFiles.write_side(side: :second) returned _ }
+  claim before YearFiles.write_side(files, _, written) { files == self and written == blocks }
+  claim never uses files except [YearFiles.write_side]
 
   @write_side(:first, blocks)
   @write_side(:second, blocks)
@@ -228,7 +298,21 @@ fn YearFiles.write_both(self, blocks: [Block]) {
 
 fn YearFiles.write_side(self, side: Side, blocks: [Block]) {
   claim before io.File.write_at(_, _, _) { io.File.sync never called }
-  claim if succeeds { io.File.sync returned _ }
+  claim if succeeds { is_synced(@path(side.name)) }
+  claim before io.open_to_write(_, create, durable) { create and durable }
+
+  // It writes each of these blocks in its place, and nothing else.
+  claim never uses files except [io.open_to_write, io.File.write_at, io.File.sync]
+  claim before io.File.write_at(file, at, bytes) {
+    file.name == @path(side.name).display()
+      and any block in blocks { at == 4096 * block.number and bytes == block.bytes }
+  }
+
+  claim if succeeds {
+    every block in blocks {
+      io.File.write_at(at: 4096 * block.number, data: block.bytes) returned _
+    }
+  }
 
   file = io.open_to_write(@path(side.name))
   for block in blocks { file.write_at(block.number * block_size, block.bytes) }
@@ -241,6 +325,10 @@ pub fn YearFiles.needs_repair(self) -> Bool {
 
 // Gives every day two equal copies again. No day reads differently afterward.
 pub fn YearFiles.repair(self) {
+  claim never uses files except [YearFiles.begin_change, YearFiles.rebuild, YearFiles.end_change]
+  claim before YearFiles.rebuild(_) { @is_marked() }
+  claim before YearFiles.end_change(_) { YearFiles.rebuild(self) returned _ }
+
   @begin_change()
   @rebuild()
   @end_change()
@@ -249,18 +337,49 @@ pub fn YearFiles.repair(self) {
 // Either file may have the only good copy of some day, so neither is written in place. Each is
 // replaced by a new file, in which blocks that were never reported are left as holes.
 fn YearFiles.rebuild(self) {
-  draft_path = @path("draft")
-  for side in Side.all {
-    io.remove(draft_path)
-    draft = io.create_new(draft_path, replacing: @path(side.name))
-    reader = @reader()
-    for number in 0..reader.block_count() {
-      days = reader.block_days(number)
-      if days.all(day => day is :never_reported) { continue }
-      draft.write_at(number * block_size, encode_block(@year, number, days).bytes)
-    }
-
-    draft.sync()
-    io.rename(draft_path, @path(side.name))
+  claim never uses files except [YearFiles.replace]
+  claim before YearFiles.replace(_, side) {
+    side is :first or YearFiles.replace(self, :first) returned _
   }
+
+  claim if succeeds { YearFiles.replace(self, :second) returned _ }
+
+  @replace(:first)
+  @replace(:second)
+}
+
+fn YearFiles.replace(self, side: Side) {
+  // Only the draft is removed or written.
+  claim never uses files except [
+    files.read,
+    io.remove,
+    io.create_new,
+    io.File.write_at,
+    io.File.sync,
+    io.rename,
+  ]
+  claim before io.remove(removed, _) { removed == @path("draft") }
+  claim before io.File.write_at(file, _, _) {
+    file.name == @path("draft").display() and io.File.sync never called
+  }
+
+  // All of it is on the disk before it replaces the old file.
+  claim before io.rename(from, to, _) {
+    from == @path("draft") and to == @path(side.name) and is_synced(from)
+  }
+
+  claim if succeeds { io.rename(durable: true) returned _ }
+
+  draft_path = @path("draft")
+  io.remove(draft_path)
+  draft = io.create_new(draft_path, replacing: @path(side.name))
+  reader = @reader()
+  for number in 0..reader.block_count() {
+    days = reader.block_days(number)
+    if days.all(day => day is :never_reported) { continue }
+    draft.write_at(number * block_size, encode_block(@year, number, days).bytes)
+  }
+
+  draft.sync()
+  io.rename(draft_path, @path(side.name))
 }
