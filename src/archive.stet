@@ -95,6 +95,19 @@ pub GaugeReport is csv.Csv
 // station, none is stored.
 pub fn record(folder: Path, reports: [GaugeReport]) -> Receipt {
   claim before YearFiles.record(_, _, used, _) { revisions.reserve(folder) returned used }
+  claim never uses files except [
+    files.read,
+    io.lock,
+    save_register,
+    revisions.reserve,
+    YearFiles.record,
+  ]
+  claim if succeeds { YearFiles.record never failed }
+
+  // A station gets no cells while only one copy of the register says whose they are.
+  claim before YearFiles.record(_, _, _, _) {
+    is_saved_twice returned true or save_register returned _
+  }
 
   _lock = io.lock("{folder}/")
   register = load_register(folder)
@@ -105,7 +118,6 @@ pub fn record(folder: Path, reports: [GaugeReport]) -> Receipt {
     by_year.get_or_insert(report.date.year, Map())[layout.index_of(number, report.date)] = report.mm
   }
 
-  // A station gets no cells while only one copy of the register says whose they are.
   if not is_saved_twice(folder, register) { save_register(folder, register) }
 
   revision = revisions.reserve(folder)
@@ -140,6 +152,8 @@ fn parts_to_repair(folder: Path, register: Register) -> List<Part> {
 
 // Gives everything two equal copies again, and returns the parts that needed it.
 pub fn repair(folder: Path) -> List<Part> {
+  claim never uses files except [files.read, io.lock, save_register, YearFiles.repair]
+
   _lock = io.lock("{folder}/")
   register = load_register(folder)
   parts = parts_to_repair(folder, register)

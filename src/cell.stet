@@ -86,6 +86,9 @@ pub fn load(cells: [u8], index: Size) -> Cell {
 pub fn Cell.store(self, edit cells: [u8], index: Size) {
   require (index + 1) * size <= cells.size
   claim load(cells, index) == self
+  claim every other in 0..cells.size / size {
+    other == index or load(cells, other) == load(old cells, other)
+  }
 
   cells.store_le64(index * size, @body)
   cells.store_le64(index * size + 8, @checksum)

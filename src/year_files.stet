@@ -167,6 +167,9 @@ data Block { number: Size, bytes: List<u8> } where bytes.size == block_size
 fn encode_block(year: Year, number: Size, days: [Day]) -> Block {
   require days.size == cells_per_block
   claim result.number == number
+  claim every at, day in days {
+    cell.load(result.bytes, at) == day.to_cell(address_of(year, 256 * number + at))
+  }
 
   var bytes = List.filled(block_size, u8(0))
   for at, day in days {
@@ -220,9 +223,11 @@ pub fn YearFiles.record(
   @end_change()
 }
 
+type Report = MapEntry<CellIndex, Rainfall>
+
 fn Reader.changed_blocks(
   self,
-  by_block: Map<Int, List<MapEntry<CellIndex, Rainfall>>>,
+  by_block: Map<Int, List<Report>>,
   revision: u32,
   edit receipt: Receipt,
 ) -> List<Block> {
@@ -233,17 +238,43 @@ fn Reader.changed_blocks(
   var changed = List<Block>()
   for number, reports in by_block {
     before = @block_days(number)
-    var days = copy before
-    for report in reports {
-      edit day = days[report.key % cells_per_block]
-      receipt.count(day, report.value)
-      day = day.after_report(report.value, revision)
-    }
-
+    days = with_reports(before, reports, revision, edit receipt)
     if days != before { changed.push(encode_block(@year, number, days)) }
   }
 
   changed
+}
+
+// Returns a block's days after these reports, which are all for that block.
+fn with_reports(
+  take days: List<Day>,
+  reports: [Report],
+  revision: u32,
+  edit receipt: Receipt,
+) -> List<Day> {
+  require days.size == cells_per_block
+  claim if succeeds { result.size == 256 }
+
+  // Each report lands on its own day, and the days around it are left alone.
+  claim if succeeds and reports.all_distinct(report => report.key % 256) {
+    every report in reports { result[report.key % 256].rain() == report.value }
+  }
+
+  claim if succeeds {
+    every at in 0..256 {
+      result[at] == (old days)[at] or any report in reports { report.key % 256 == at }
+    }
+  }
+
+  claim before Day.after_report(_, _, used) { used == revision }
+
+  for report in reports {
+    edit day = days[report.key % cells_per_block]
+    receipt.count(day, report.value)
+    day = day.after_report(report.value, revision)
+  }
+
+  days
 }
 
 fn YearFiles.begin_change(self) {
