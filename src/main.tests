@@ -504,3 +504,128 @@ test "the reports match a plain model of one week" (events: List<Event>) with sc
     expect requested.sum() == week.count(mm => mm is none)
   })
 }
+
+table Gauge | station: Str | district: Str {
+  lonavala  | "Lonavala"   | "Pune"
+  baramati  | "Baramati"   | "Pune"
+  karad     | "Karad"      | "Satara"
+}
+
+table DayKind  | mm: Int? | status: Str {
+  dry          | 0        | "measured"
+  wet          | 3        | "measured"
+  dry_fallback | 0        | "fallback"
+  wet_fallback | 10       | "fallback"
+  hole         | none     | "never_reported"
+  damaged      | none     | "damaged"
+}
+
+// The model's week runs over the end of a leap year, where a station's last cell is in use.
+table ModelDate | text: Str    | place: Size {
+  dec_28        | "2024-12-28" | 362
+  dec_29        | "2024-12-29" | 363
+  dec_30        | "2024-12-30" | 364
+  dec_31        | "2024-12-31" | 365
+  jan_1         | "2025-01-01" | 0
+  jan_2         | "2025-01-02" | 1
+  jan_3         | "2025-01-03" | 2
+}
+
+type Weeks = [[DayKind; 7]; 3]
+
+fn fill_archive(weeks: Weeks) {
+  var input = "station,date,mm\n", to_garble = List<(Text, Size)>()
+  for gauge in Gauge.all {
+    for date in ModelDate.all {
+      kind = weeks[Int(gauge)][Int(date)]
+      offset = 16 * (366 * Int(gauge) + date.place)
+      if kind is :hole { continue }
+      input += "{gauge.station},{date.text},{kind.mm else 0}\n"
+      if kind.status != "measured" { to_garble.push(("{date.text[..4]}.first", offset)) }
+      if kind is :damaged { to_garble.push(("{date.text[..4]}.second", offset)) }
+    }
+  }
+
+  _ = rain("record", input)
+  for (name, offset) in to_garble {
+    var bytes = backup_of(name)
+    bytes[offset] ^= 1
+    write_file("archive/{name}", bytes)
+  }
+}
+
+// Returns the first and last of the days around this one that pass the test.
+fn run_around(days: [DayKind], at: Int, passes: fn(DayKind) -> Bool) -> (Int, Int) {
+  var first = at, last = at
+  while days.get(first - 1) is some(day) and passes(day) { first -= 1 }
+  while days.get(last + 1) is some(day) and passes(day) { last += 1 }
+  (first, last)
+}
+
+data ModelRows { show: List<Text> = [], spells: List<Text> = [], requests: List<Text> = [] }
+
+fn ModelRows.add(edit self, station: Str, days: [DayKind], dates: [Text]) {
+  for at, day in days {
+    @show.push("{station},{dates[at]},{day.status},{day.mm.map(mm => "{mm}.0") else ""}")
+
+    (from, to) = run_around(days, at, other => other.status == day.status)
+    if day.status != "measured" and from == at {
+      @requests.push("{station},{dates[from]},{dates[to]},{to - from + 1},{day.status}")
+    }
+
+    (first, last) = run_around(days, at, other => other.mm == 0)
+    if day.mm != 0 or first != at { continue }
+    (earliest, latest) = run_around(days, at, other => (other.mm else 0) == 0)
+    beyond =
+      ["no", "before", "after", "both"][Int(earliest == 0) + 2 * Int(latest == days.size - 1)]
+    lengths = "{last - first + 1},{latest - earliest + 1}"
+    outer = "{dates[earliest]},{dates[latest]}"
+    @spells.push("{station},{dates[first]},{dates[last]},{lengths},{outer},{beyond}")
+  }
+}
+
+fn model_total(days: [DayKind]) -> Text {
+  counts = ["measured", "fallback", "never_reported", "damaged"].map(
+    status => days.count(day => day.status == status)
+  )
+  total_is = if counts[0] == days.size {
+    "exact"
+  } else if counts[1] == 0 {
+    "at_least"
+  } else {
+    "provisional"
+  }
+
+  "{days.sum(day => day.mm else 0)}.0,{total_is},{counts.map(count => "{count}").join(",")}"
+}
+
+test "each report has just the rows of a plain model" (
+  weeks: Weeks,
+  a: DayOfWeek,
+  b: DayOfWeek,
+  only_near: Gauge?,
+) with scenarios {
+  (start, end) = (min(a, b), max(a, b) + 1)
+  dates = ModelDate.all[start..end].map(date => Text(date.text))
+  filter = only_near.map(gauge => " --district {gauge.district}") else ""
+  options = "--from {dates[0]} --to {dates[dates.size - 1]}{filter}"
+  chosen = Gauge.all.filter(gauge => gauge.district == (only_near else gauge).district)
+
+  var expected = ModelRows {}
+  for gauge in chosen {
+    expected.add(gauge.station, weeks[Int(gauge)][start..end], dates)
+  }
+
+  totals = chosen.group_by(gauge => Text(gauge.district)).map((district, members) => {
+    days = members.flat_map(gauge => weeks[Int(gauge)][start..end])
+    "{district},{members.size},{model_total(days)}"
+  })
+
+  with_archive(() => {
+    fill_archive(weeks)
+    expect rows_of("show {options}") == expected.show
+    expect rows_of("spells {options}") == expected.spells
+    expect rows_of("requests {options}") == expected.requests
+    expect rows_of("totals {options}") == totals
+  })
+}
