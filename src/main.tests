@@ -629,3 +629,47 @@ test "each report has just the rows of a plain model" (
     expect rows_of("totals {options}") == totals
   })
 }
+
+type Twin = first | second
+type FewDays = Int where 0 <= it < 2
+type FewMillimeters = Int where 0 <= it < 3
+
+type Incident =
+  | sent(FewDays, FewMillimeters)
+  | lost_and_sent(FewDays, FewMillimeters, is_wiped: Bool)
+  | one_cell_garbled(FewDays, Twin)
+  | one_file_restored(Twin, choice: u8)
+
+type Incidents = List<Incident> where it.size <= 12
+
+test "while one copy is current, each day has the last reading sent" (incidents: Incidents)
+    with scenarios {
+  with_archive(() => {
+    record_series("Lonavala", "2026-01-01", "9 9")
+    var last_sent = ["9.0", "9.0"].map(mm => Text(mm)), backups = List<List<u8>>()
+    for incident in incidents {
+      backups.push(backup_of("2026.first"))
+
+      // A repair comes first, so that the other copy is current.
+      if incident is :one_cell_garbled(_, _) | :one_file_restored(_, _) { _ = rain("repair") }
+      if incident is :lost_and_sent(at, _, is_wiped) {
+        for twin in Twin.all {
+          overwrite(twin.name, at + 1, 1, if is_wiped { 0 } else { 7 })
+        }
+      }
+
+      match incident {
+        :sent(at, mm) | :lost_and_sent(at, mm, _) => {
+          record_series("Lonavala", "2026-01-0{at + 1}", "{mm}")
+          last_sent[at] = "{mm}.0"
+        }
+        :one_cell_garbled(at, twin) => overwrite(twin.name, at + 1, 1, 7)
+        :one_file_restored(twin, choice) =>
+          write_file("archive/2026.{twin.name}", backups[Int(choice) % backups.size])
+      }
+
+      rows = rows_of("show --station Lonavala --from 2026-01-01 --to 2026-01-02")
+      expect rows.map(row => cells_of(row, 3, 3)) == last_sent
+    }
+  })
+}
