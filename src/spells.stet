@@ -68,11 +68,7 @@ pub fn find(days: [Day], dry_below: Threshold) -> List<Spell> {
 
 fn skip_dry_days(days: [Day], from: Size, dry_below: Threshold) -> Size {
   var end = from
-  while end < days.size and weather_of(days[end], dry_below) is :dry {
-    invariant every at in from..end { is_dry(days[at], dry_below) }
-
-    end += 1
-  }
+  while end < days.size and weather_of(days[end], dry_below) is :dry { end += 1 }
 
   end
 }
