@@ -59,9 +59,11 @@ fn save_register(folder: Path, register: Register) {
   for name in register_names { io.save("{folder}/{name}", register.encode()) }
 }
 
-fn is_saved_twice(folder: Path, register: Register) -> Bool {
-  saved = register.encode()
-  register_names.all(name => read_if_present("{folder}/{name}") == saved)
+// The register has been loaded, so one copy is intact. An earlier version may have saved it in
+// other bytes than this one would, so the copies are compared with each other.
+fn is_saved_twice(folder: Path) -> Bool {
+  copies = register_names.map(name => read_if_present("{folder}/{name}"))
+  copies[0] == copies[1]
 }
 
 // Stations are lost if the register was deleted, or only an old backup of it is left. A new station
@@ -118,7 +120,7 @@ pub fn record(folder: Path, reports: [GaugeReport]) -> Receipt {
     by_year.get_or_insert(report.date.year, Map())[layout.index_of(number, report.date)] = report.mm
   }
 
-  if not is_saved_twice(folder, register) { save_register(folder, register) }
+  if not is_saved_twice(folder) { save_register(folder, register) }
 
   revision = revisions.reserve(folder)
   var receipt = Receipt {}
@@ -140,9 +142,9 @@ pub Part is Shown {
   }
 }
 
-fn parts_to_repair(folder: Path, register: Register) -> List<Part> {
+fn parts_to_repair(folder: Path) -> List<Part> {
   var parts = List<Part>()
-  if not is_saved_twice(folder, register) { parts.push(:register) }
+  if not is_saved_twice(folder) { parts.push(:register) }
   for year in year_files.years_in(folder) {
     if (YearFiles { folder, year }).needs_repair() { parts.push(:year(year)) }
   }
@@ -156,7 +158,7 @@ pub fn repair(folder: Path) -> List<Part> {
 
   _lock = io.lock("{folder}/")
   register = load_register(folder)
-  parts = parts_to_repair(folder, register)
+  parts = parts_to_repair(folder)
   for part in parts {
     match part {
       :register => save_register(folder, register)
@@ -225,4 +227,4 @@ pub spec fn Archive.has(self, station: StationNumber, date: Date, day: Day) -> B
 }
 
 pub fn Archive.years(self) -> List<Year> { year_files.years_in(@folder) }
-pub fn Archive.parts_to_repair(self) -> List<Part> { parts_to_repair(@folder, @register) }
+pub fn Archive.parts_to_repair(self) -> List<Part> { parts_to_repair(@folder) }

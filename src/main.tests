@@ -1,4 +1,5 @@
 // These tests run the real main on a simulated machine.
+import codec
 import tasks
 import time { Date }
 import server/scenarios {
@@ -411,6 +412,15 @@ test "there's no total while the only register lacks a station that has readings
     }
 
     expect rain("stations") == three_stations
+  })
+}
+
+test "a register from before there were revisions needs no repair" with scenarios {
+  saved = codec.from_hex("444a9a0a816a006241414144") else panic("that's hex")
+  with_archive(() => {
+    for side in ["first", "second"] { write_file("archive/stations.{side}", saved) }
+    expect rain("repair") == "nothing to repair\n"
+    expect rows_of("stations") == ["A,D"]
   })
 }
 
