@@ -10,6 +10,9 @@
 - **Is a district's total a sum or an average?** Taken as the sum over its gauges.
 - **Do stations open and close, and can a reading be withdrawn?** Taken as no. Every station owes a
   reading for every day that a report asks about, and a reading can only be replaced by another.
+- **How much does the archive have to survive from backups?** Taken as one old file beside a current
+  twin. With no current copy of a day left, the backup's reading counts as measured. Sending that same
+  amount again writes nothing, so a newer backup that's put back afterward would still replace it.
 
 ## Rules that must always hold
 1. A hole or a damaged cell never counts as a dry day, and a true zero always does.
@@ -35,8 +38,7 @@
   or make them by registering the same stations in the same order in a new folder.
 - A day whose two cells were both wiped to zeros reads as never reported.
 - If one of a year's files comes from a backup, the later reading of each day still counts. It's a
-  fallback if only the second file has it. If the other file's cell is lost too, the backup's reading
-  counts as it stands.
+  fallback if only the second file has it.
 - If the file `revision` is lost, damaged or out of date, `record` carries on, and relies on the clock
   to put its readings after those in any backup.
  damaged until it's sent again. After a `repair`, it no longer fails `check`.

@@ -59,7 +59,8 @@ place. No reading is all zeros. A change is synced to the first file before the 
 
 A file such as 2026.unfinished marks a change under way. If `record` finds one, or finds that the
 copies it's about to write over differ, it first rebuilds that year into new files. The register of
-stations is kept twice too, and an flock on the folder makes commands take turns.
+stations is kept twice too, and the newer copy counts. An flock on the folder makes commands take
+turns.
 
 A cell also has a revision, which says which of two intact copies is the later. Each run of `record`
 takes the next one from the file `revision`, so they keep rising even for a day that lost both cells.
@@ -68,20 +69,57 @@ With 5,000 stations and six years, a day's readings took 0.4 s to record, and to
 the whole archive about a second. Loading all 10.6 million readings at once took 7 s and 1.2 GB.
 
 ## What's proved
+**Cells**
 - A day is measured exactly when one of its two cells passes its check, and zeros never pass.
   No two days or stations share a cell.
-- A correction whose first or second cell is torn reads as the old reading or the new one. This
-  assumes that torn bytes fail the CRC-64. A change in place syncs the first file before it writes
-  the second.
-- Given the days that were read:
-  - No hole or damaged day is among a spell's dry days, and every true zero is.
-  - Whatever happened on the missing days, a spell's real length within the period is between its
-    shortest and its longest, and each of those is possible.
-  - A total is the sum of the readings, and is `exact` just when no day is missing or a fallback.
-  - The days requested are just those that are missing or fallbacks.
+- A correction to two equal cells, of which one is then torn, reads as the old reading or the new
+  one. This assumes that torn bytes fail the CRC-64.
+- Once a reading has been written, putting a cell with a lower revision in place of either copy doesn't
+  change its amount, even if the day had been damaged or wiped. Each `record` uses a revision above
+  the one in an intact `revision` file, and saves it first. Carrying on by the clock when that file
+  is lost is only tested.
+
+**Writing**
+- `record` writes in place only after rebuilding the year, or if it found no unfinished mark, and
+  found the two cells of every pair equal in each block that it writes.
+- The mark is on the disk before a year's files are written or rebuilt, and is only removed once
+  that has succeeded.
+- A change in place syncs the first file before it writes the second. A rebuild writes only to a
+  draft, which is synced before it replaces the old file.
+- Within a block, each reading changes its own day and no other.
+
+These are about the order of calls. That this order survives a crash is only tested. So are taking
+each line of the input to its block, and that a rebuild copies every day.
+
+**The register**
+- Adding or moving a station leaves every station its cells.
+- The register that's loaded has every station of each intact copy, in the same place. Of two intact
+  copies, one that has a higher revision and all of the other's stations is chosen.
+
+**Reports**
+- The days behind a report are those in the station's own cells, for each date from `--from` to
+  `--to`, whatever bytes the files hold. This assumes that the files don't change meanwhile.
+- No hole or damaged day is among a spell's dry days, and every true zero is.
+- Whatever happened on the missing days, a spell's real length within the period is between its
+  shortest and its longest, and each of those is possible.
+- The days found for `requests` are just those that are missing or fallbacks.
+- Each row of `show`, `spells` and `requests` names a station that was asked for, and matches one of
+  its days, spells or requests in every column: dates, lengths, `beyond_period` and reasons.
+- Each row of `totals` adds up every registered station of its district once, and its four counts
+  are right. It's `exact` just when no day is missing or a fallback, and `provisional` just when one
+  is a fallback. If the `measured` days are right, an `exact` total is the rain that fell, and an
+  `at_least` total is no more than that.
+
+These stop where a row is handed to the CSV writer. That no row is left out or repeated is only tested.
 
 ## What's only tested
-- That the files keep accepted readings through kills, power cuts, torn writes, failed syncs and
-  commands that run at once. These are simulated, and the scripts in test/ try real kills and holes.
-- That the CRC catches flipped bits, torn cells and cells in the wrong place.
-- Reading the right cells for a report, rebuilding the files, saving the register, and all CSV.
+- That the files keep accepted readings through kills, power cuts, torn writes, failed syncs, a file
+  put back from a backup, and commands that run at once. These are simulated, and the scripts in
+  test/ try real kills and holes.
+- That the CRCs catch flipped bits, torn cells and cells in the wrong place.
+- That each report has all of its rows, in order, by comparing it with a plain model.
+- Saving the register, and noticing that it has lost stations.
+- The files' names, the lock, what `check` prints, the command line and all CSV.
+
+A reading's range, a name's form and the order of `--from` and `--to` are checked as they're read.
+Indexes and sums that the compiler can't prove safe are checked at run time.

@@ -2,7 +2,7 @@
 // in the code's arithmetic isn't in its claims too.
 import time { Date, Year }
 import ./cell { Cell }
-import ./layout { CellIndex, StationNumber }
+import ./layout { StationNumber }
 import ./pair { Day, Pair }
 
 // The bytes of a year's two files.
