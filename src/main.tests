@@ -457,6 +457,23 @@ test "a stale file doesn't undo a reading that was sent after both cells were lo
   })
 }
 
+test "a reading that repeats a restored one isn't undone by a newer backup" with scenarios {
+  stale = each("2026.first", "2026.second")
+  with_archive(() => {
+    record_series("Lonavala", "2026-01-01", "40")
+    older = backup_of(stale)
+    record_series("Lonavala", "2026-01-01", "0")
+    newer = backup_of(stale)
+    for side in ["first", "second"] { write_file("archive/2026.{side}", older) }
+
+    record_series("Lonavala", "2026-01-01", "40")
+    write_file("archive/{stale}", newer)
+    status = if stale == "2026.first" { "fallback" } else { "measured" }
+    expect rows_of("show --station Lonavala --from 2026-01-01 --to 2026-01-01")
+      == ["Lonavala,2026-01-01,{status},40.0"]
+  })
+}
+
 type DayOfWeek = Int where 0 <= it < 7
 type Event = dry(DayOfWeek) | wet(DayOfWeek) | wiped(DayOfWeek) | garbled(DayOfWeek) | repair
 
