@@ -664,6 +664,7 @@ type FewMillimeters = Int where 0 <= it < 3
 type Incident =
   | sent(FewDays, FewMillimeters)
   | lost_and_sent(FewDays, FewMillimeters, is_wiped: Bool)
+  | restored_and_sent(choice: u8)
   | one_cell_garbled(FewDays, Twin)
   | one_file_restored(Twin, choice: u8)
 
@@ -689,6 +690,14 @@ test "while one copy is current, each day has the last reading sent" (incidents:
         :sent(at, mm) | :lost_and_sent(at, mm, _) => {
           record_series("Lonavala", "2026-01-0{at + 1}", "{mm}")
           last_sent[at] = "{mm}.0"
+        }
+        :restored_and_sent(choice) => {
+          for twin in Twin.all {
+            write_file("archive/2026.{twin.name}", backups[Int(choice) % backups.size])
+          }
+
+          record_series("Lonavala", "2026-01-01", "9 9")
+          last_sent = ["9.0", "9.0"]
         }
         :one_cell_garbled(at, twin) => overwrite(twin.name, at + 1, 1, 7)
         :one_file_restored(twin, choice) =>

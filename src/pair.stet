@@ -102,7 +102,7 @@ pub fn Day.after_report(self, rain: Rainfall, revision: u32) -> Day {
 }
 
 // A cell from an earlier run, put back on either side, doesn't undo a report. That holds whatever
-// the day was when the report came, even damaged or wiped.
+// the day was when the report came, even damaged, wiped or already at that amount.
 pub proof fn stale_copy_undoes_nothing(
   day: Day,
   rain: Rainfall,
@@ -112,7 +112,6 @@ pub proof fn stale_copy_undoes_nothing(
   address: Address,
 ) {
   require (day.after_report(rain, revision) == reported) catch _ { false }
-  require reported != day
   require if stale.decode(address) is :intact(reading) { reading.revision < revision }
 
   claim Pair { first: stale, second: reported.to_cell(address) }.classify(address).rain() == rain
