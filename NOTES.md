@@ -11,8 +11,7 @@
 - **Do stations open and close, and can a reading be withdrawn?** Taken as no. Every station owes a
   reading for every day that a report asks about, and a reading can only be replaced by another.
 - **How much does the archive have to survive from backups?** Taken as one old file beside a current
-  twin. With no current copy of a day left, the backup's reading counts as measured. Sending that same
-  amount again writes nothing, so a newer backup that's put back afterward would still replace it.
+  twin. With no current copy of a day left, the backup's reading counts as measured.
 
 ## Rules that must always hold
 1. A hole or a damaged cell never counts as a dry day, and a true zero always does.

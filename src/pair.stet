@@ -85,7 +85,7 @@ pub OutOfRevisions is Shown {
 }
 
 // Returns the day after a gauge has reported this rain, in the run that has this revision. A
-// repeated report changes nothing.
+// repeated amount gets that revision too, since a backup may have another amount from in between.
 pub fn Day.after_report(self, rain: Rainfall, revision: u32) -> Day {
   claim if succeeds {
     result is :measured(reading) and reading.rain == rain and not reading.is_fallback
@@ -94,7 +94,6 @@ pub fn Day.after_report(self, rain: Rainfall, revision: u32) -> Day {
   }
 
   :measured(earlier) = self else return :measured(Reading { rain, revision })
-  if earlier.rain == rain and not earlier.is_fallback { return self }
 
   // The run's revision is only behind the cell's if the count was lost and the clock went back.
   next = earlier.revision.checked_add(1) else fail OutOfRevisions {}

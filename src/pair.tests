@@ -35,7 +35,7 @@ test "a stale copy doesn't hide that a correction may have been lost" {
 
 test "a report fills a gap, corrects a reading or confirms a fallback" {
   expect each(Day.never_reported, Day.damaged).after_report(0, 1) == :measured(earlier)
-  expect Day.measured(earlier).after_report(0, 1) == :measured(earlier)
+  expect Day.measured(earlier).after_report(0, 1) == :measured(Reading { rain: 0, revision: 2 })
   expect Day.measured(earlier).after_report(12.5, 1) == :measured(later)
   expect Day.measured(Reading { ..earlier, is_fallback: true }).after_report(0, 1)
     == :measured(Reading { rain: 0, revision: 2 })

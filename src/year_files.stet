@@ -218,8 +218,7 @@ pub fn YearFiles.record(
   @begin_change()
   if must_rebuild { @rebuild() }
 
-  changed = @reader().changed_blocks(by_block, revision, edit receipt)
-  if not changed.is_empty() { @write_both(changed) }
+  @write_both(@reader().changed_blocks(by_block, revision, edit receipt))
   @end_change()
 }
 
@@ -237,9 +236,8 @@ fn Reader.changed_blocks(
 
   var changed = List<Block>()
   for number, reports in by_block {
-    before = @block_days(number)
-    days = with_reports(before, reports, revision, edit receipt)
-    if days != before { changed.push(encode_block(@year, number, days)) }
+    days = with_reports(@block_days(number), reports, revision, edit receipt)
+    changed.push(encode_block(@year, number, days))
   }
 
   changed
