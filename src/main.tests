@@ -474,6 +474,23 @@ test "a reading that repeats a restored one isn't undone by a newer backup" with
   })
 }
 
+test "one old file doesn't turn a day that's known to be damaged into a measured one"
+    with scenarios {
+  stale = each("2026.first", "2026.second")
+  with_archive(() => {
+    record_series("Lonavala", "2026-01-01", "0")
+    backup = backup_of(stale)
+    record_series("Lonavala", "2026-01-01", "40")
+    for side in ["first", "second"] { overwrite(side, 1, 1, 7) }
+    expect rain("repair") == "repaired 2026\n"
+
+    write_file("archive/{stale}", backup)
+    day = "--station Lonavala --from 2026-01-01 --to 2026-01-01"
+    expect rows_of("show {day}") == ["Lonavala,2026-01-01,fallback,0.0"]
+    expect rows_of("requests {day}") == ["Lonavala,2026-01-01,2026-01-01,1,fallback"]
+  })
+}
+
 type DayOfWeek = Int where 0 <= it < 7
 type Event = dry(DayOfWeek) | wet(DayOfWeek) | wiped(DayOfWeek) | garbled(DayOfWeek) | repair
 
