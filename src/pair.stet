@@ -117,6 +117,18 @@ pub proof fn stale_copy_undoes_nothing(
   claim Pair { first: reported.to_cell(address), second: stale }.classify(address).rain() == rain
 }
 
+// Nor does such a cell take a damaged day or a fallback off the list to request again.
+pub proof fn stale_copy_settles_no_doubt(day: Day, stale: Cell, address: Address) {
+  require day.status() is :damaged | :fallback
+  require if day is :measured(current) and stale.decode(address) is :intact(reading) {
+    reading.revision <= current.revision
+  }
+
+  spec twin = day.to_cell(address)
+  claim Pair { first: stale, second: twin }.classify(address).status() is not :measured
+  claim Pair { first: twin, second: stale }.classify(address).status() is not :measured
+}
+
 // These are the states that a report takes a pair through. `torn` is any bytes that fail the check.
 pub proof fn interrupted_report_leaves_old_or_new(
   day: Day,
