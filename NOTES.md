@@ -40,6 +40,8 @@
   fallback if only the second file has it.
 - If the file `revision` is lost, damaged or out of date, `record` carries on, and relies on the clock
   to put its readings after those in any backup.
- damaged until it's sent again. After a `repair`, it no longer fails `check`.
+- A damaged day is requested until it's sent again. After a `repair`, it no longer fails `check`, and
+  a reading that turns up in just one of its files, from a backup or an interrupted `record`, is a
+  fallback.
 - A file that can't be read stops the command. If it's moved away, `repair` remakes it from its twin.
 - A report keeps writers waiting until all of it has been printed.

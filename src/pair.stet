@@ -57,6 +57,9 @@ pub fn Pair.classify(self, address: Address) -> Day {
     (:intact(first), :intact(second)) if first == second or first.revision > second.revision =>
       :measured(first)
     (_, :intact(second)) => :measured(Reading { ..second, is_fallback: true })
+    // A rebuild found no copy, so this one may have come from a backup since.
+    (:intact(first), _) if @second == cell.tombstone =>
+      :measured(Reading { ..first, is_fallback: true })
     (:intact(first), _) => :measured(first)
     (:blank, :blank) => :never_reported
     else => :damaged
@@ -142,9 +145,10 @@ pub proof fn interrupted_report_leaves_old_or_new(
   require torn.decode(address) is not :intact(_)
 
   claim Pair { first: torn, second: day.to_cell(address) }.classify(address).rain() == day.rain()
-  claim Pair { first: reported.to_cell(address), second: day.to_cell(address) }.classify(address)
-    == reported
-  claim Pair { first: reported.to_cell(address), second: torn }.classify(address) == reported
+  claim every second in [day.to_cell(address), torn] {
+    left = Pair { first: reported.to_cell(address), second }.classify(address)
+    if second == cell.tombstone { left.rain() == rain } else { left == reported }
+  }
 }
 
 // A repair also writes the first cell first, and the day reads the same if it stops there.
