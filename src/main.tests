@@ -399,18 +399,27 @@ test "registers that give the same cells to different stations are refused" with
   })
 }
 
-test "there's no total while the only register lacks a station that has readings" with scenarios {
+test "a register that lacks a station with readings is neither reported from nor saved"
+    with scenarios {
+  day = "--from 2026-01-01 --to 2026-01-02"
+  command = each(
+    "totals {day}",
+    "requests {day}",
+    "spells {day}",
+    "show {day}",
+    "check",
+    "repair",
+    "record",
+  )
   with_archive(() => {
     backup = backup_of("stations.first")
     _ = rain("register", "station,district\nWai,Satara\n")
     _ = rain("record", readings(["Karad,2026-01-01,1", "Wai,2026-01-01,50"]))
     write_file("archive/stations.first", backup)
     write_file("archive/stations.second", "rot")
-    for command in ["totals --from 2026-01-01 --to 2026-01-01", "check"] {
-      expect refusal(command)
-        == "there are readings from stations that the register has lost, so restore it first"
-    }
-
+    expect refusal(command, readings(["Karad,2026-01-02,1"]))
+      == "there are readings from stations that the register has lost, so restore it first"
+    expect backup_of("stations.second") == "rot".bytes
     expect rain("stations") == three_stations
   })
 }
