@@ -34,6 +34,14 @@ Options is cli.Cli { archive as "ARCHIVE", command as "COMMAND" }
 Dryness is cli.Cli { dry_below as "--dry-below MM" }
 Districts is cli.Cli { names as "--district NAME" }
 
+// No report is made from a register that has lost stations, and it's neither added to nor saved.
+claim before archive.Archive.days(source, _, _) {
+  any archive.refuse_lost_stations(_, checked) returned _ { identical(checked, source.register) }
+}
+
+claim before stations.Register.put(_, _) { archive.refuse_lost_stations returned _ }
+claim before archive.save_register(folder, _) { archive.refuse_lost_stations(folder) returned _ }
+
 fn register(folder: Path, file: Path?) {
   changes = archive.register_stations(folder, tables.read<Station>(file))
   counts = stations.Change.all.map(kind => "{changes.count(change => change == kind)} {kind.name}")
