@@ -32,9 +32,9 @@
 - Registering a known station under another district moves it there, with all of its history.
 - If the two copies of the register differ, the newer one counts, whichever file it's in. If neither
   can have grown from the other, every command refuses to run until one is moved away.
-- `register`, `totals` and `check` refuse to run if the register has lost stations that have
-  readings. The other reports leave those stations out. Restore stations.first and stations.second,
-  or make them by registering the same stations in the same order in a new folder.
+- If the register has lost stations that have readings, only `stations` still runs, and `record` if
+  the register's two copies are equal. Restore stations.first and stations.second, or make them by
+  registering the same stations in the same order in a new folder.
 - A day whose two cells were both wiped to zeros reads as never reported.
 - If one of a year's files comes from a backup, the later reading of each day still counts. It's a
   fallback if only the second file has it.

@@ -67,7 +67,7 @@ fn is_saved_twice(folder: Path) -> Bool {
 }
 
 // Stations are lost if the register was deleted, or only an old backup of it is left. A new station
-// would then be given another's cells, and a total that leaves a gauge out could pass for exact.
+// would then be given another's cells, and a report that leaves a gauge out would look complete.
 fn refuse_lost_stations(folder: Path, register: Register) {
   end = register.districts.size * layout.cells_per_station
   for year in year_files.years_in(folder) {
@@ -120,7 +120,10 @@ pub fn record(folder: Path, reports: [GaugeReport]) -> Receipt {
     by_year.get_or_insert(report.date.year, Map())[layout.index_of(number, report.date)] = report.mm
   }
 
-  if not is_saved_twice(folder) { save_register(folder, register) }
+  if not is_saved_twice(folder) {
+    refuse_lost_stations(folder, register)
+    save_register(folder, register)
+  }
 
   revision = revisions.reserve(folder)
   var receipt = Receipt {}
@@ -158,6 +161,8 @@ pub fn repair(folder: Path) -> List<Part> {
 
   _lock = io.lock("{folder}/")
   register = load_register(folder)
+  refuse_lost_stations(folder, register)
+
   parts = parts_to_repair(folder)
   for part in parts {
     match part {
@@ -174,14 +179,15 @@ pub type Archive { folder: Path, pub readonly register: Register, lock: io.Lock 
 
 pub fn open(folder: Path) -> Archive {
   lock = io.lock("{folder}/", shared: true)
-  Archive { folder, register: load_register(folder), lock }
+  register = load_register(folder)
+  refuse_lost_stations(folder, register)
+  Archive { folder, register, lock }
 }
 
-// Opens the archive for a report that adds up all of its stations, or all of a district's.
-pub fn open_complete(folder: Path) -> Archive {
-  source = open(folder)
-  refuse_lost_stations(folder, source.register)
-  source
+// This works even if stations have been lost, since those that are left are needed to restore it.
+pub fn read_register(folder: Path) -> Register {
+  _lock = io.lock("{folder}/", shared: true)
+  load_register(folder)
 }
 
 // Returns each day of the period, in order.

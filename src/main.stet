@@ -56,7 +56,7 @@ fn record(folder: Path, file: Path?) {
 fn names_of(parts: [archive.Part]) -> Text { parts.map(part => part.text()).join(", ") }
 
 fn check(folder: Path) -> u8 {
-  source = archive.open_complete(folder)
+  source = archive.open(folder)
   reports.print_years(source)
   parts = source.parts_to_repair()
   if parts.is_empty() { return 0 }
@@ -74,11 +74,10 @@ fn run(folder: Path, command: Command) -> u8 {
 
   match command {
     :register(file) => register(folder, file?.path())
-    :stations => reports.print_stations(archive.open(folder))
+    :stations => reports.print_stations(archive.read_register(folder))
     :record(file) => record(folder, file?.path())
     :show(span, filter) => reports.print_days(archive.open(folder), filter, span)
-    :totals(span, districts) =>
-      reports.print_totals(archive.open_complete(folder), districts.names, span)
+    :totals(span, districts) => reports.print_totals(archive.open(folder), districts.names, span)
     :spells(span, filter, dryness) =>
       reports.print_spells(archive.open(folder), filter, span, dryness.dry_below)
     :requests(span, filter) => reports.print_requests(archive.open(folder), filter, span)

@@ -8,12 +8,12 @@ import ./pair { Day }
 import ./period { Period }
 import ./requests
 import ./spells { Spell, Threshold }
-import ./stations { Filter, Station }
+import ./stations { Filter, Register, Station }
 import ./tables
 import ./tally { Certainty, Tally }
 
-pub fn print_stations(source: Archive) {
-  tables.print<Station>(add => for (_, station) in source.register.all() { add(station) })
+pub fn print_stations(register: Register) {
+  tables.print<Station>(add => for (_, station) in register.all() { add(station) })
 }
 
 // The days that were read last are this station's, for this period, and it was asked for.
