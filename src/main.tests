@@ -399,6 +399,21 @@ test "registers that give the same cells to different stations are refused" with
   })
 }
 
+test "registers that have moved stations differently are refused" with scenarios {
+  wrong = each("stations.first", "stations.second")
+  abandoned_changes = each("Karad,Sangli", "Lonavala,Raigad\nWai,Satara")
+  with_archive(() => {
+    original = backup_of(wrong)
+    _ = rain("register", "station,district\n{abandoned_changes}\n")
+    abandoned = backup_of(wrong)
+    for side in ["first", "second"] { write_file("archive/stations.{side}", original) }
+    _ = rain("register", "station,district\nKarad,Pune\n")
+    write_file("archive/{wrong}", abandoned)
+    expect refusal("repair")
+      == "stations.first and stations.second disagree, so move the wrong one away and run repair"
+  })
+}
+
 test "a register that lacks a station with readings is neither reported from nor saved"
     with scenarios {
   day = "--from 2026-01-01 --to 2026-01-02"
