@@ -154,6 +154,9 @@ pub fn newer_of(take first: Register, take second: Register) -> Register? {
   // No station that either copy knows is lost, or given another's cells.
   claim if result is some(chosen) { keeps_places(chosen, first) and keeps_places(chosen, second) }
 
+  // A copy is only set aside if the revisions since then can account for each difference.
+  claim if result is some(chosen) { accounts_for(chosen, first) and accounts_for(chosen, second) }
+
   claim if is_later(first, second) or identical(first, second) { identical(result, some(first)) }
   claim if is_later(second, first) { identical(result, some(second)) }
 
@@ -166,6 +169,13 @@ pub fn newer_of(take first: Register, take second: Register) -> Register? {
 
 pub spec fn keeps_places(later: Register, earlier: Register) -> Bool {
   earlier.districts.keys().is_prefix_of(later.districts.keys())
+}
+
+spec fn accounts_for(later: Register, earlier: Register) -> Bool {
+  differing = later.districts.count((name, district) => earlier.districts.get(name) != district)
+  identical(later, earlier)
+    or earlier.revision == 0
+    or earlier.revision + differing <= later.revision
 }
 
 spec fn is_later(later: Register, earlier: Register) -> Bool {

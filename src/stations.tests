@@ -30,3 +30,25 @@ test "of two registers from before there were revisions, the longer is the newer
   expect newer_of(shorter, longer)?.districts.keys() == ["A", "B"]
   expect newer_of(longer, shorter)?.districts.keys() == ["A", "B"]
 }
+
+type Letter = a | b | c
+type Edits = List<(Letter, Letter)>
+
+fn edited(take register: Register, edits: Edits) -> Register {
+  for (station, district) in edits {
+    _ = register.put(Station { name: station.name, district: district.name })
+  }
+
+  register
+}
+
+test "a later register is chosen, and it never matters which file a copy is in" (
+  common: Edits,
+  ours: Edits,
+  theirs: Edits,
+) {
+  base = edited(Register.new(), common)
+  (one, other) = (edited(base, ours), edited(base, theirs))
+  expect newer_of(base, one) == one and newer_of(one, base) == one
+  expect newer_of(one, other) == newer_of(other, one)
+}
