@@ -148,8 +148,7 @@ pub fn Register.put(edit self, station: Station) -> Change {
   change
 }
 
-// Chooses between two intact copies. Returns none if they give the same cells to different
-// stations, or if the newer one lacks a station, since neither can then have grown from the other.
+// Chooses between two intact copies. Returns none if neither can have grown from the other.
 pub fn newer_of(take first: Register, take second: Register) -> Register? {
   // No station that either copy knows is lost, or given another's cells.
   claim if result is some(chosen) { keeps_places(chosen, first) and keeps_places(chosen, second) }
@@ -163,6 +162,9 @@ pub fn newer_of(take first: Register, take second: Register) -> Register? {
   // Copies that were saved before there were revisions all have 0.
   is_first_older = (first.revision, first.districts.size) < (second.revision, second.districts.size)
   (older, newer) = if is_first_older { (first, second) } else { (second, first) }
+  changes = newer.districts.count((name, district) => older.districts.get(name) != district)
+  if older.revision > 0 and changes > newer.revision - older.revision { return none }
+
   names = newer.districts.keys()
   if names.first_items(older.districts.size) == older.districts.keys() { newer } else { none }
 }
@@ -173,13 +175,13 @@ pub spec fn keeps_places(later: Register, earlier: Register) -> Bool {
 
 spec fn accounts_for(later: Register, earlier: Register) -> Bool {
   differing = later.districts.count((name, district) => earlier.districts.get(name) != district)
-  identical(later, earlier)
-    or earlier.revision == 0
-    or earlier.revision + differing <= later.revision
+  earlier.revision <= 0 or earlier.revision + differing <= later.revision
 }
 
 spec fn is_later(later: Register, earlier: Register) -> Bool {
-  later.revision > earlier.revision and keeps_places(later, earlier)
+  later.revision > earlier.revision
+    and keeps_places(later, earlier)
+    and accounts_for(later, earlier)
 }
 
 // The saved form begins with a CRC-32C of the rest.
