@@ -60,6 +60,13 @@ test "a repair restores both copies, and remembers what was damaged or fell back
   expect Fs.files["2026.first"] == Fs.files["2026.second"] and Fs.files.size == 2
 }
 
+test "a repair that runs out of room gives that room back" {
+  _ = record([(1, 1), (300, 2), (600, 3)])
+  Fs.free_bytes = 2 * block_size
+  expect year().repair() fails io.Error { reason: :full, .. }
+  expect Fs.free_bytes == 2 * block_size
+}
+
 // A torn write only garbles some sectors, so each sector of the first block has two of these.
 const neighbors: List<CellIndex> = List.filled_by(16, n => CellIndex(16 * n + 8))
 
