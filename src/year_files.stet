@@ -399,6 +399,11 @@ fn YearFiles.replace(self, side: Side) {
 
   claim if succeeds { io.rename(durable: true) returned _ }
 
+  // A draft may have taken all the room on the disk, so it isn't left behind after a failure.
+  claim after io.create_new(created, _) returned _ {
+    io.rename(created) returned _ or io.remove(created) called
+  }
+
   draft_path = @path("draft")
   io.remove(draft_path)
   draft = io.create_new(draft_path, replacing: @path(side.name))
