@@ -407,6 +407,17 @@ fn YearFiles.replace(self, side: Side) {
   draft_path = @path("draft")
   io.remove(draft_path)
   draft = io.create_new(draft_path, replacing: @path(side.name))
+  {
+    @copy_days_to(take draft)
+    io.rename(draft_path, @path(side.name))
+  } catch e {
+    io.remove(draft_path) catch _ {}  // The first failure is the one to report.
+    fail e
+  }
+}
+
+// This closes the draft too, since a file that's removed keeps its room while it's open.
+fn YearFiles.copy_days_to(self, take draft: io.File) {
   reader = @reader()
   for number in 0..reader.block_count() {
     days = reader.block_days(number)
@@ -415,5 +426,4 @@ fn YearFiles.replace(self, side: Side) {
   }
 
   draft.sync()
-  io.rename(draft_path, @path(side.name))
 }
