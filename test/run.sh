@@ -48,3 +48,10 @@ rain monsoon check || code=$?
 rain monsoon repair
 cmp monsoon/2026.first monsoon/2026.second
 expect_sparse
+
+# Output that can't be written is an error like any other, even if it's only a summary.
+for command in register record repair check stations "show $days"; do
+  code=0
+  echo station,district,date,mm | rain monsoon $command > /dev/full || code=$?
+  [ $code = 2 ]
+done
