@@ -42,15 +42,18 @@ claim before archive.Archive.days(source, _, _) {
 claim before stations.Register.put(_, _) { archive.refuse_lost_stations returned _ }
 claim before archive.save_register(folder, _) { archive.refuse_lost_stations(folder) returned _ }
 
+// Unlike Console.print, this fails if the line can't be written.
+fn print_summary(line: Str) { io.with_stdout(add => add("{line}\n")) }
+
 fn register(folder: Path, file: Path?) {
   changes = archive.register_stations(folder, tables.read<Station>(file))
   counts = stations.Change.all.map(kind => "{changes.count(change => change == kind)} {kind.name}")
-  Console.print(counts.join(", "))
+  print_summary(counts.join(", "))
 }
 
 fn record(folder: Path, file: Path?) {
   receipt = archive.record(folder, tables.read<GaugeReport>(file))
-  Console.print("{receipt.new} new, {receipt.corrected} corrected, {receipt.confirmed} confirmed")
+  print_summary("{receipt.new} new, {receipt.corrected} corrected, {receipt.confirmed} confirmed")
 }
 
 fn names_of(parts: [archive.Part]) -> Text { parts.map(part => part.text()).join(", ") }
@@ -65,7 +68,7 @@ fn check(folder: Path) -> u8 {
 
 fn repair(folder: Path) {
   parts = archive.repair(folder)
-  Console.print(if parts.is_empty() { "nothing to repair" } else { "repaired {names_of(parts)}" })
+  print_summary(if parts.is_empty() { "nothing to repair" } else { "repaired {names_of(parts)}" })
 }
 
 fn run(folder: Path, command: Command) -> u8 {
