@@ -1,0 +1,25 @@
+#!/bin/sh
+# Has the built program, $PROGRAM, record a reading while a report is waiting to be read.
+set -eu
+
+# Each report is then too long to fit in a pipe.
+{ echo station,district; seq 5000 | sed 's/.*/gauge&,district&/'; } | "$PROGRAM" archive register
+{ echo station,date,mm; seq -f 'gauge%g,2026-07-01,0' 5000; } | "$PROGRAM" archive record
+days='--from 2026-07-01 --to 2026-07-02'
+
+# Corrects the last station after reading the report's first line. The report mustn't change.
+mm=0
+record_during() {
+  mm=$((mm + 1))
+  "$PROGRAM" archive "$@" > expected
+  "$PROGRAM" archive "$@" | {
+    read -r header
+    echo "$header"
+    printf 'station,date,mm\ngauge5000,2026-07-02,%s\n' $mm |
+      timeout 20 "$PROGRAM" archive record >&2
+    cat
+  } > printed
+  cmp expected printed
+}
+
+record_during requests $days
