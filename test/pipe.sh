@@ -23,3 +23,7 @@ record_during() {
 }
 
 record_during requests $days
+record_during show $days
+record_during spells $days
+record_during totals $days
+record_during stations
