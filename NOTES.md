@@ -44,4 +44,5 @@
   a reading that turns up in just one of its files, from a backup or an interrupted `record`, is a
   fallback.
 - A file that can't be read stops the command. If it's moved away, `repair` remakes it from its twin.
-- A report keeps writers waiting until all of it has been printed.
+- A report keeps writers waiting while it's worked out. One of over 64 MiB, or some two million rows,
+  also keeps them waiting while it's read.

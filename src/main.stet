@@ -6,7 +6,7 @@ import ./period { Period }
 import ./reports
 import ./spells { Threshold }
 import ./stations { Filter, Station }
-import ./tables
+import ./tables { Output }
 
 // Keeps daily rain gauge readings in the folder ARCHIVE, and tells no rain from no record.
 data Options { archive: cli.File, command: Command }
@@ -42,53 +42,54 @@ claim before archive.Archive.days(source, _, _) {
 claim before stations.Register.put(_, _) { archive.refuse_lost_stations returned _ }
 claim before archive.save_register(folder, _) { archive.refuse_lost_stations(folder) returned _ }
 
-// Unlike Console.print, this fails if the line can't be written.
-fn print_summary(line: Str) { io.with_stdout(add => add("{line}\n")) }
-
-fn register(folder: Path, file: Path?) {
+fn register(folder: Path, file: Path?, edit output: Output) {
   changes = archive.register_stations(folder, tables.read<Station>(file))
   counts = stations.Change.all.map(kind => "{changes.count(change => change == kind)} {kind.name}")
-  print_summary(counts.join(", "))
+  output.add("{counts.join(", ")}\n")
 }
 
-fn record(folder: Path, file: Path?) {
+fn record(folder: Path, file: Path?, edit output: Output) {
   receipt = archive.record(folder, tables.read<GaugeReport>(file))
-  print_summary("{receipt.new} new, {receipt.corrected} corrected, {receipt.confirmed} confirmed")
+  output.add("{receipt.new} new, {receipt.corrected} corrected, {receipt.confirmed} confirmed\n")
 }
 
 fn names_of(parts: [archive.Part]) -> Text { parts.map(part => part.text()).join(", ") }
 
-fn check(folder: Path) -> u8 {
-  source = archive.open(folder)
-  reports.print_years(source)
-  parts = source.parts_to_repair()
-  if parts.is_empty() { return 0 }
-  io.report(1, "rain: repair is needed for {system.unquoted_line(names_of(parts))}")
+// Returns the parts that need a repair.
+fn check(source: archive.Archive, edit output: Output) -> List<archive.Part> {
+  reports.print_years(source, edit output)
+  source.parts_to_repair()
 }
 
-fn repair(folder: Path) {
+fn repair(folder: Path, edit output: Output) {
   parts = archive.repair(folder)
-  print_summary(if parts.is_empty() { "nothing to repair" } else { "repaired {names_of(parts)}" })
+  output.add(if parts.is_empty() { "nothing to repair\n" } else { "repaired {names_of(parts)}\n" })
 }
 
 fn run(folder: Path, command: Command) -> u8 {
   // The other commands change no file.
   claim never uses files except [files.read, io.lock, register, record, repair]
+  claim never uses Stdout except [Output.print]
 
+  var output = Output.new(), to_repair = List<archive.Part>()
   match command {
-    :register(file) => register(folder, file?.path())
-    :stations => reports.print_stations(archive.read_register(folder))
-    :record(file) => record(folder, file?.path())
-    :show(span, filter) => reports.print_days(archive.open(folder), filter, span)
-    :totals(span, districts) => reports.print_totals(archive.open(folder), districts.names, span)
+    :register(file) => register(folder, file?.path(), edit output)
+    :stations => reports.print_stations(archive.read_register(folder), edit output)
+    :record(file) => record(folder, file?.path(), edit output)
+    :show(span, filter) => reports.print_days(archive.open(folder), filter, span, edit output)
+    :totals(span, districts) =>
+      reports.print_totals(archive.open(folder), districts.names, span, edit output)
     :spells(span, filter, dryness) =>
-      reports.print_spells(archive.open(folder), filter, span, dryness.dry_below)
-    :requests(span, filter) => reports.print_requests(archive.open(folder), filter, span)
-    :check => return check(folder)
-    :repair => repair(folder)
+      reports.print_spells(archive.open(folder), filter, span, dryness.dry_below, edit output)
+    :requests(span, filter) =>
+      reports.print_requests(archive.open(folder), filter, span, edit output)
+    :check => to_repair = check(archive.open(folder), edit output)
+    :repair => repair(folder, edit output)
   }
 
-  0
+  output.print()  // The archive has been unlocked by now.
+  if to_repair.is_empty() { return 0 }
+  io.report(1, "rain: repair is needed for {system.unquoted_line(names_of(to_repair))}")
 }
 
 fn main() -> u8 {

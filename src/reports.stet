@@ -9,11 +9,11 @@ import ./period { Period }
 import ./requests
 import ./spells { Spell, Threshold }
 import ./stations { Filter, Register, Station }
-import ./tables
+import ./tables { Output }
 import ./tally { Certainty, Tally }
 
-pub fn print_stations(register: Register) {
-  tables.print<Station>(add => for (_, station) in register.all() { add(station) })
+pub fn print_stations(register: Register, edit output: Output) {
+  output.add_table<Station>(add => for (_, station) in register.all() { add(station) })
 }
 
 // The days that were read last are this station's, for this period, and it was asked for.
@@ -28,7 +28,7 @@ spec fn were_read(days: [Day], name: Str, source: Archive, filter: Filter, span:
 
 data DayRow is csv.Csv { station: Text, date: Date, status: pair.Status, mm: Millimeters? }
 
-pub fn print_days(source: Archive, filter: Filter, span: Period) {
+pub fn print_days(source: Archive, filter: Filter, span: Period, edit output: Output) {
   claim before csv.Writer.write_record<DayRow>(_, row) {
     last Archive.days returned days
       and were_read(days, row.station, source, filter, span)
@@ -38,7 +38,7 @@ pub fn print_days(source: Archive, filter: Filter, span: Period) {
   }
 
   chosen = source.register.select(filter)
-  tables.print<DayRow>(
+  output.add_table<DayRow>(
     add => for (number, station) in chosen {
       for offset, day in source.days(number, span) {
         add(DayRow {
@@ -99,7 +99,13 @@ fn spell_row(station: Station, spell: Spell, span: Period) -> SpellRow {
   }
 }
 
-pub fn print_spells(source: Archive, filter: Filter, span: Period, dry_below: Threshold) {
+pub fn print_spells(
+  source: Archive,
+  filter: Filter,
+  span: Period,
+  dry_below: Threshold,
+  edit output: Output,
+) {
   claim before csv.Writer.write_record<SpellRow>(_, row) {
     last spells.find(days, dry_below) returned found
       and were_read(days, row.station, source, filter, span)
@@ -107,7 +113,7 @@ pub fn print_spells(source: Archive, filter: Filter, span: Period, dry_below: Th
   }
 
   chosen = source.register.select(filter)
-  tables.print<SpellRow>(
+  output.add_table<SpellRow>(
     add => for (number, station) in chosen {
       for spell in spells.find(source.days(number, span), dry_below) {
         add(spell_row(station, spell, span))
@@ -184,7 +190,7 @@ fn total_row(
   }
 }
 
-pub fn print_totals(source: Archive, districts: [Text], span: Period) {
+pub fn print_totals(source: Archive, districts: [Text], span: Period, edit output: Output) {
   // A row adds up all of its district's stations, and no others.
   claim before csv.Writer.write_record<TotalRow>(_, row) {
     last total_row returned made and made == row
@@ -195,7 +201,7 @@ pub fn print_totals(source: Archive, districts: [Text], span: Period) {
   }
 
   by_district = source.register.by_district(districts)
-  tables.print<TotalRow>(
+  output.add_table<TotalRow>(
     add => for district, members in by_district { add(total_row(source, district, members, span)) }
   )
 }
@@ -209,7 +215,7 @@ spec fn RequestRow.describes(self, request: requests.Request, span: Period) -> B
     and @reason == request.reason
 }
 
-pub fn print_requests(source: Archive, filter: Filter, span: Period) {
+pub fn print_requests(source: Archive, filter: Filter, span: Period, edit output: Output) {
   claim before csv.Writer.write_record<RequestRow>(_, row) {
     last requests.find(days) returned found
       and were_read(days, row.station, source, filter, span)
@@ -217,7 +223,7 @@ pub fn print_requests(source: Archive, filter: Filter, span: Period) {
   }
 
   chosen = source.register.select(filter)
-  tables.print<RequestRow>(
+  output.add_table<RequestRow>(
     add => for (number, station) in chosen {
       for request in requests.find(source.days(number, span)) {
         add(RequestRow {
@@ -241,8 +247,8 @@ data YearRow is csv.Csv {
 }
 
 // Classifies every station's days, in each year that the archive has.
-pub fn print_years(source: Archive) {
-  tables.print<YearRow>(
+pub fn print_years(source: Archive, edit output: Output) {
+  output.add_table<YearRow>(
     add => for year in source.years() {
       sum = tally_of(source, source.register.all(), period.whole_year(year))
       add(YearRow {

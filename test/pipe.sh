@@ -27,3 +27,7 @@ record_during show $days
 record_during spells $days
 record_during totals $days
 record_during stations
+
+# A report that's too long to hold back still has each of its rows once.
+"$PROGRAM" archive show --station gauge1 --from 0000-01-01 --to 9999-12-31 | wc -l > count
+[ "$(cat count)" = 3652426 ]
