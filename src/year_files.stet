@@ -211,7 +211,20 @@ pub fn YearFiles.record(
       and (YearFiles.rebuild(self) returned _ or YearFiles.is_unsafe_to_write(self) returned false)
   }
 
+  // Each report is in a block that reached both files.
+  claim if succeeds {
+    any YearFiles.write_both(_, blocks) returned _ {
+      every report in reports.entry_list() {
+        any block in blocks { block.has(report, @year, revision) }
+      }
+    }
+  }
+
   by_block = reports.entry_list().group_by(report => report.key / cells_per_block)
+  prove every number, group in by_block { are_for_block(group, number) }
+  prove every report in reports.entry_list() {
+    by_block.get(report.key / 256) is some(group) and group.has(report)
+  }
 
   // Writing a block puts all of its cells at risk, so each needs a good copy in the other file.
   must_rebuild = @is_unsafe_to_write(by_block.keys())
@@ -224,6 +237,32 @@ pub fn YearFiles.record(
 
 type Report = MapEntry<CellIndex, Rainfall>
 
+// The report's own cell is in this block, and has its amount at this revision or a later one.
+spec fn Block.has(self, report: Report, year: Year, revision: u32) -> Bool {
+  @number == report.key / 256
+    and cell.load(@bytes, report.key % 256).decode(address_of(year, report.key)) is :intact(reading)
+    and is_from(:measured(reading), report, revision)
+}
+
+spec fn Block.keeps(self, at: Int, contents: Stored, year: Year) -> Bool {
+  index = 256 * @number + at
+  if not (0 <= at < 256 and index < 1 << 48) { return false }
+  address = address_of(year, index)
+  cell.load(@bytes, at) == contents.pair_at(index).classify(address).to_cell(address)
+}
+
+spec fn is_from(day: Day, report: Report, revision: u32) -> Bool {
+  day is :measured(reading)
+    and reading.rain == report.value
+    and reading.revision >= revision
+    and not reading.is_fallback
+}
+
+spec fn are_for_block(reports: [Report], number: Int) -> Bool {
+  reports.all_distinct(report => report.key)
+    and every report in reports { report.key / 256 == number }
+}
+
 fn Reader.changed_blocks(
   self,
   by_block: Map<Int, List<Report>>,
@@ -232,6 +271,27 @@ fn Reader.changed_blocks(
 ) -> List<Block> {
   claim if succeeds {
     every block in result { by_block.has(block.number) }
+  }
+
+  claim if succeeds {
+    every number, reports in by_block {
+      if are_for_block(reports, number) {
+        any block in result {
+          every report in reports { block.has(report, @year, revision) }
+        }
+      }
+    }
+  }
+
+  // A day with no report reads the same in the new block as it does in the files.
+  claim every contents: Stored {
+    if succeeds and @sees(contents) {
+      every block in result {
+        by_block.get(block.number) is some(reports) and every at in 0..256 {
+          block.keeps(at, contents, @year) or any report in reports { report.key % 256 == at }
+        }
+      }
+    }
   }
 
   var changed = List<Block>()
@@ -255,7 +315,7 @@ fn with_reports(
 
   // Each report lands on its own day, and the days around it are left alone.
   claim if succeeds and reports.all_distinct(report => report.key % 256) {
-    every report in reports { result[report.key % 256].rain() == report.value }
+    every report in reports { is_from(result[report.key % 256], report, revision) }
   }
 
   claim if succeeds {
