@@ -42,6 +42,13 @@ fn load_register(folder: Path) -> Register {
     }
   }
 
+  // Nor does it undo a later move.
+  claim if succeeds {
+    every io.read(_, _) returned saved {
+      if Register.decode(saved) returns some(intact) { result.revision >= intact.revision }
+    }
+  }
+
   claim if succeeds { io.read.calls.size == 2 }
 
   first = read_if_present("{folder}/{register_names[0]}")

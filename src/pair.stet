@@ -6,6 +6,9 @@ import ./cell { Address, Cell, Rainfall, Reading }
 pub type Day = measured(Reading) | never_reported | damaged
 
 pub fn Day.rain(self) -> Rainfall? {
+  claim (result is none) == (self is :never_reported | :damaged)
+  claim if self is :measured(reading) { result == reading.rain }
+
   if self is :measured(reading) { reading.rain } else { none }
 }
 

@@ -133,6 +133,9 @@ pub fn Register.put(edit self, station: Station) -> Change {
   // Every station keeps its place, and so its cells.
   claim @districts.keys()[..(old @districts).size] == (old @districts).keys()
   claim @districts.get(station.name) == station.district
+  claim every other: Name {
+    other == station.name or @districts.get(other) == (old @districts).get(other)
+  }
 
   // A copy from before a change can be told from a copy from after it.
   claim @revision > old @revision or identical(self, old self)

@@ -478,6 +478,16 @@ fn YearFiles.replace(self, side: Side) {
 
 // This closes the draft too, since a file that's removed keeps its room while it's open.
 fn YearFiles.copy_days_to(self, take draft: io.File) {
+  // Every block is read, and is written in its place unless none of its days was ever reported.
+  claim if succeeds {
+    last Reader.block_count returned count and every number in 0..count {
+      any Reader.block_days(_, asked) returned days {
+        asked == number
+          and (days.all(day => day is :never_reported) or was_written(@year, number, days))
+      }
+    }
+  }
+
   reader = @reader()
   for number in 0..reader.block_count() {
     days = reader.block_days(number)
@@ -486,4 +496,13 @@ fn YearFiles.copy_days_to(self, take draft: io.File) {
   }
 
   draft.sync()
+}
+
+spec fn was_written(year: Year, number: Int, days: [Day]) -> Bool {
+  any encode_block(of_year, _, encoded) returned block {
+    of_year == year
+      and block.number == number
+      and encoded == days
+      and io.File.write_at(at: 4096 * number, data: block.bytes) returned _
+  }
 }
