@@ -42,6 +42,8 @@ pub fn find(days: [Day], dry_below: Threshold) -> List<Spell> {
   while next < days.size {
     invariant earliest_start <= next <= days.size and latest_end <= days.size
     invariant earliest_start == 0 or is_wet(days[earliest_start - 1], dry_below)
+
+    // This is why the search for a wet day can go on from where the last spell's ended.
     invariant every at in earliest_start..max(next, latest_end) { not is_wet(days[at], dry_below) }
     invariant next == 0
       or next == days.size

@@ -108,7 +108,6 @@ pub fn Register.by_district(self, names: [Text]) -> Map<Name, List<(StationNumbe
   chosen = @select(filter)
   groups = chosen.group_by(((_, station)) => station.district)
   prove every district, members in groups { members == in_district(@all(), district) } by {
-    prove members[0].1.district == district and filter.asks_for(members[0].1)
     filter_keeps_whole_district(@all(), filter, district)
   }
 
