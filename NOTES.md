@@ -6,12 +6,25 @@
 - **Is a stretch of missing days, with no measured dry day in it, a dry spell?** Taken as no, since
   it would look like a drought. Its days are in the list to request again.
 - **Does a reading that fell back to the earlier copy still count?** Taken as yes. It's also requested
-  again, since a correction to it may have been lost.
+  again, since a correction to it may have been lost. `totals` says `provisional`, but `spells` gives
+  no sign. It could treat such a day as missing, which would widen a spell's bounds.
+- **Should a spell's lengths look outside the period?** Taken as no, so five days of a month's drought
+  are reported as 5 to 5, with `beyond_period`. Reading on to the next wet day would give all of it.
+- **Should `register` refuse names that look like mistakes?** Taken as no. Two lines with one name
+  and different districts are one station that moved. A name with a no-break space after it is another
+  name, so it can split a district in two, each with an `exact` total.
+- **Is a sector that the disk can't read a damaged cell?** Taken as no, since the error may pass, so
+  the command stops. It could fall back to the twin instead.
 - **Is a district's total a sum or an average?** Taken as the sum over its gauges.
 - **Do stations open and close, and can a reading be withdrawn?** Taken as no. Every station owes a
   reading for every day that a report asks about, and a reading can only be replaced by another.
 - **How much does the archive have to survive from backups?** Taken as one old file beside a current
-  twin. With no current copy of a day left, the backup's reading counts as measured.
+  twin. With no current copy of a day left, the backup's reading counts as measured, unless its twin
+  has a repair's mark of damage. With no current register, a lost move or a lost station that has no
+  readings goes unnoticed. Noticing those would take a record that's kept outside the archive.
+- **Do earlier builds still matter?** Taken as no. One from before the register had revisions can't read
+  a register that this one saved. It also restarted a damaged day's revision, so a backup from before
+  that outranks the day until it's sent again.
 
 ## Rules that must always hold
 1. A hole or a damaged cell never counts as a dry day, and a true zero always does.

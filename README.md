@@ -47,10 +47,10 @@ Each is run as `rain ARCHIVE COMMAND`, where ARCHIVE is a folder. Input and repo
 | `repair` | Gives every reading two good copies again |
 
 `show`, `totals`, `spells` and `requests` need `--from` and `--to`. They take `--district`, and all
-but `totals` take `--station`. Any error exits with 2.
+but `totals` take `--station`. Any error exits with 2, and a closed pipe with 141.
 
-A *fallback* is a reading whose first copy was lost, as in a torn correction. It still counts, and
-is requested until it's sent again.
+A *fallback* is a reading that may have lost a correction, as when its first copy was torn. It still
+counts, and is requested until it's sent again.
 
 ## On disk
 Each year has two sparse files, such as 2026.first and 2026.second. A day has a 16-byte cell in
@@ -74,10 +74,12 @@ the whole archive about a second. Loading all 10.6 million readings at once took
   No two days or stations share a cell.
 - A correction to two equal cells, of which one is then torn, reads as the old reading or the new
   one. This assumes that torn bytes fail the CRC-64.
-- Once a reading has been written, putting a cell with a lower revision in place of either copy doesn't
-  change its amount, even if the day had been damaged or wiped. Each `record` uses a revision above
-  the one in an intact `revision` file, and saves it first. Carrying on by the clock when that file
-  is lost is only tested.
+- Once a reading is recorded, putting a cell with a lower revision than that run's in place of either
+  copy doesn't change its amount, even if the day had been damaged, wiped or at that amount already.
+  Each `record` uses a revision above the one in an intact `revision` file, and saves it first.
+  Carrying on by the clock when that file is lost is only tested.
+- Once a repair has marked a day as damaged or a fallback, an earlier cell in place of either copy
+  doesn't make it `measured`.
 
 **Writing**
 - `record` writes in place only after rebuilding the year, or if it found no unfinished mark, and
@@ -86,15 +88,20 @@ the whole archive about a second. Loading all 10.6 million readings at once took
   that has succeeded.
 - A change in place syncs the first file before it writes the second. A rebuild writes only to a
   draft, which is synced before it replaces the old file.
-- Within a block, each reading changes its own day and no other.
+- When a year has been recorded, each of its readings was written to its own cell in both files, and
+  synced. The other days in those blocks were written as they read before.
+- A rebuild writes each block that it reads, unless all of its days were never reported. If it fails,
+  it tries to remove its draft.
 
-These are about the order of calls. That this order survives a crash is only tested. So are taking
-each line of the input to its block, and that a rebuild copies every day.
+These are about the calls that are made. That they survive a crash is only tested. So are taking each
+line of the input to its year and cell, and that a rebuild reads to the end of the longer file.
 
 **The register**
-- Adding or moving a station leaves every station its cells.
-- The register that's loaded has every station of each intact copy, in the same place. Of two intact
-  copies, one that has a higher revision and all of the other's stations is chosen.
+- Adding or moving a station leaves every station its cells, and every other its district.
+- The register that's loaded has every station of each intact copy, in the same place, and no
+  intact copy has a higher revision.
+- No day is reported, and the register isn't changed or saved, until the check for lost stations has
+  passed.
 
 **Reports**
 - The days behind a report are those in the station's own cells, for each date from `--from` to
@@ -119,7 +126,8 @@ These stop where a row is handed to the CSV writer. That no row is left out or r
 - That the CRCs catch flipped bits, torn cells and cells in the wrong place.
 - That each report has all of its rows, in order, by comparing it with a plain model.
 - Saving the register, and noticing that it has lost stations.
-- The files' names, the lock, what `check` prints, the command line and all CSV.
+- The lock, and that a report that's waiting to be read doesn't hold up a writer.
+- The files' names, what `check` prints, the command line and all CSV.
 
 A reading's range, a name's form and the order of `--from` and `--to` are checked as they're read.
 Indexes and sums that the compiler can't prove safe are checked at run time.
