@@ -1,10 +1,6 @@
 # Notes
 
 ## Open questions
-- **What is a dry day?** The spec speaks of true zeros, so it's a day measured at 0.0 mm. Monsoon
-  services often count anything under 2.5 mm, which `--dry-below 2.5` gives.
-- **Is a stretch of missing days, with no measured dry day in it, a dry spell?** Taken as no, since
-  it would look like a drought. Its days are in the list to request again.
 - **Does a reading that fell back to the earlier copy still count?** Taken as yes. It's also requested
   again, since a correction to it may have been lost. `totals` says `provisional`, but `spells` gives
   no sign. It could treat such a day as missing, which would widen a spell's bounds.
@@ -13,18 +9,6 @@
 - **Should `register` refuse names that look like mistakes?** Taken as no. Two lines with one name
   and different districts are one station that moved. A name with a no-break space after it is another
   name, so it can split a district in two, each with an `exact` total.
-- **Is a sector that the disk can't read a damaged cell?** Taken as no, since the error may pass, so
-  the command stops. It could fall back to the twin instead.
-- **Is a district's total a sum or an average?** Taken as the sum over its gauges.
-- **Do stations open and close, and can a reading be withdrawn?** Taken as no. Every station owes a
-  reading for every day that a report asks about, and a reading can only be replaced by another.
-- **How much does the archive have to survive from backups?** Taken as one old file beside a current
-  twin. With no current copy of a day left, the backup's reading counts as measured, unless its twin
-  has a repair's mark of damage. With no current register, a lost move or a lost station that has no
-  readings goes unnoticed. Noticing those would take a record that's kept outside the archive.
-- **Do earlier builds still matter?** Taken as no. One from before the register had revisions can't read
-  a register that this one saved. It also restarted a damaged day's revision, so a backup from before
-  that outranks the day until it's sent again.
 
 ## Rules that must always hold
 1. A hole or a damaged cell never counts as a dry day, and a true zero always does.
@@ -37,6 +21,11 @@
 ## Other rules
 - A reading is 0 to 6553.5 mm, in tenths. A blank, a trace mark or a code such as -99.9 is refused.
 - Any date from the year 0 to 9999 is accepted, even one in the future.
+- A dry day is one measured at 0.0 mm, unless `--dry-below` says otherwise.
+- A stretch of missing days with no dry reading in it is no spell.
+- A district's total is the sum over its gauges.
+- Stations have no opening or closing dates, so each owes a reading for every day that's asked about.
+- A reading can't be withdrawn, only replaced by another.
 - One bad line or unknown station refuses the whole input. So does a last line with no newline,
   since it may have been cut short.
 - If an input has a station and day twice, its last line counts. Otherwise the last run counts.
@@ -51,11 +40,16 @@
 - A day whose two cells were both wiped to zeros reads as never reported.
 - If one of a year's files comes from a backup, the later reading of each day still counts. It's a
   fallback if only the second file has it.
+- The archive has to survive one old file beside a current twin, and no more. With no current copy of
+  a day left, the backup's reading counts as measured, unless its twin has a repair's mark of damage.
+  With no current register, a lost move or a lost station that has no readings goes unnoticed.
 - If the file `revision` is lost, damaged or out of date, `record` carries on, and relies on the clock
   to put its readings after those in any backup.
 - A damaged day is requested until it's sent again. After a `repair`, it no longer fails `check`, and
   a reading that turns up in just one of its files, from a backup or an interrupted `record`, is a
   fallback.
-- A file that can't be read stops the command. If it's moved away, `repair` remakes it from its twin.
+- A read error stops the command, even if the file's twin is intact. If the file is moved away,
+  `repair` remakes it from its twin.
+- An archive written by a build of 2027-01-08 or later has to open. Earlier builds don't matter.
 - A report keeps writers waiting while it's worked out. One of over 64 MiB, or some two million rows,
   also keeps them waiting while it's read.
