@@ -90,11 +90,13 @@ the whole archive about a second. Loading all 10.6 million readings at once took
   draft, which is synced before it replaces the old file.
 - When a year has been recorded, each of its readings was written to its own cell in both files, and
   synced. The other days in those blocks were written as they read before.
-- A rebuild writes each block that it reads, unless all of its days were never reported. If it fails,
-  it tries to remove its draft.
+- A year is only found to need no repair if the two cells of every pair are equal, up to the last
+  byte of the longer file.
+- A rebuild reads to the last byte of the longer file, and writes each block unless all of its days
+  were never reported. If it fails, it tries to remove its draft.
 
-These are about the calls that are made. That they survive a crash is only tested. So are taking each
-line of the input to its year and cell, and that a rebuild reads to the end of the longer file.
+These are about the calls that are made. That they survive a crash is only tested. So is taking each
+line of the input to its year and cell.
 
 **The register**
 - Adding or moving a station leaves every station its cells, and every other its district.

@@ -274,6 +274,33 @@ test "check counts each kind of day, and repair changes none of them" with scena
   })
 }
 
+test "a repair remakes an emptied file, and the next recording keeps its readings" with scenarios {
+  (emptied, status) = each(("2025.first", "fallback"), ("2025.second", "measured"))
+  with_archive(() => {
+    record_series("Karad", "2025-07-01", "0 40")
+    write_file("archive/{emptied}", "")
+    expect rain("repair") == "repaired 2025\n"
+    expect read_file_bytes("archive/2025.first") == read_file_bytes("archive/2025.second")
+
+    record_series("Karad", "2025-07-03", "7")
+    expect rows_of("show --station Karad --from 2025-07-01 --to 2025-07-03") == [
+      "Karad,2025-07-01,{status},0.0",
+      "Karad,2025-07-02,{status},40.0",
+      "Karad,2025-07-03,measured,7.0",
+    ]
+  })
+}
+
+test "damage is noticed in files that are shorter than a block" with scenarios {
+  with_archive(() => {
+    write_file("archive/2024.first", "x".repeat(16))
+    write_file("archive/2024.second", "y".repeat(16))
+    expect run_command("archive check").stderr == "rain: repair is needed for 2024\n"
+    expect rain("repair") == "repaired 2024\n"
+    expect rows_of("check") == ["2024,0,0,1097,1"]
+  })
+}
+
 test "whatever fails during a repair, every day reads as it did" with scenarios {
   with_archive(() => {
     record_series("Lonavala", "2026-01-01", "1 2 3 0")

@@ -31,6 +31,11 @@ pub spec fn Stored.has(self, year: Year, index: Int, day: Day) -> Bool {
   0 <= index < 1 << 48 and day == @pair_at(index).classify(layout.address_of(year, index))
 }
 
+// Neither file has a byte beyond this many blocks.
+pub spec fn Stored.fits_in_blocks(self, count: Int) -> Bool {
+  @first.size <= 4096 * count and @second.size <= 4096 * count
+}
+
 pub spec fn Stored.is_block_at_rest(self, year: Year, number: Int) -> Bool {
   every index in 256 * number..256 * (number + 1) { @is_at_rest(year, index) }
 }

@@ -127,6 +127,10 @@ fn Reader.block_days(self, number: Size) -> List<Day> {
 }
 
 fn Reader.block_count(self) -> Size {
+  claim every contents: Stored {
+    if succeeds and @sees(contents) { contents.fits_in_blocks(result) }
+  }
+
   max(@first?.size() else 0, @second?.size() else 0).ceil_div(block_size)
 }
 
@@ -409,6 +413,16 @@ fn YearFiles.write_side(self, side: Side, blocks: [Block]) {
 }
 
 pub fn YearFiles.needs_repair(self) -> Bool {
+  // A year is only passed over if it's at rest up to the last byte of each file.
+  claim never uses files except [files.read]
+  claim every contents: Stored {
+    if succeeds and not result and @hold(contents) {
+      last Reader.block_count returned count
+        and contents.fits_in_blocks(count)
+        and every number in 0..count { contents.is_block_at_rest(@year, number) }
+    }
+  }
+
   @is_unsafe_to_write(List.filled_by(@reader().block_count(), number => number))
 }
 
@@ -480,22 +494,33 @@ fn YearFiles.replace(self, side: Side) {
 fn YearFiles.copy_days_to(self, take draft: io.File) {
   // Every block is read, and is written in its place unless none of its days was ever reported.
   claim if succeeds {
-    last Reader.block_count returned count and every number in 0..count {
-      any Reader.block_days(_, asked) returned days {
-        asked == number
-          and (days.all(day => day is :never_reported) or was_written(@year, number, days))
-      }
+    last Reader.block_count returned count
+      and every number in 0..count { was_copied(@year, number) }
+  }
+
+  // Those blocks reach the last byte of each file.
+  claim every contents: Stored {
+    if succeeds and @hold(contents) {
+      last Reader.block_count returned count and contents.fits_in_blocks(count)
     }
   }
 
   reader = @reader()
   for number in 0..reader.block_count() {
+    invariant every earlier in 0..number { was_copied(@year, earlier) }
+
     days = reader.block_days(number)
     if days.all(day => day is :never_reported) { continue }
     draft.write_at(number * block_size, encode_block(@year, number, days).bytes)
   }
 
   draft.sync()
+}
+
+spec fn was_copied(year: Year, number: Int) -> Bool {
+  any Reader.block_days(_, asked) returned days {
+    asked == number and (days.all(day => day is :never_reported) or was_written(year, number, days))
+  }
 }
 
 spec fn was_written(year: Year, number: Int, days: [Day]) -> Bool {

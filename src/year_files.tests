@@ -60,6 +60,24 @@ test "a repair restores both copies, and remembers what was damaged or fell back
   expect Fs.files["2026.first"] == Fs.files["2026.second"] and Fs.files.size == 2
 }
 
+// From an empty file to one of three whole blocks.
+type FileSize = Int where 0 <= it <= 3 * block_size
+
+test "wherever the files are cut, a repair keeps each reading that either still has" (
+  first_size: FileSize,
+  second_size: FileSize,
+) {
+  count = 3 * cells_per_block
+  _ = record(List.filled_by(count, index => (CellIndex(index), Rainfall(7))))
+  Fs.files["2026.first"].truncate(first_size)
+  Fs.files["2026.second"].truncate(second_size)
+  if year().needs_repair() { year().repair() }
+
+  io.remove("./2026.{each("first", "second")}")
+  kept = max(first_size, second_size) / cell.size
+  expect year().reader().days(0, kept).all(day => day.rain() == 7)
+}
+
 test "a repair that runs out of room gives that room back" {
   _ = record([(1, 1), (300, 2), (600, 3)])
   Fs.free_bytes = 2 * block_size
