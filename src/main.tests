@@ -49,6 +49,21 @@ test "a bad list of stations changes nothing" with scenarios {
   })
 }
 
+test "a list that gives a station two districts is refused" with scenarios {
+  with_archive(() => {
+    expect refusal("register", "station,district\nKhed,Pune\nJunnar,Pune\nKhed,Ratnagiri\n")
+      == "line 4: the station Khed is listed under both Pune and Ratnagiri"
+    expect refusal("register", "station,district\nKarad,Sangli\nKarad,Satara\n")
+      == "line 3: the station Karad is listed under both Sangli and Satara"
+    expect rain("stations") == three_stations
+
+    expect rain("register", "station,district\nKhed,Pune\nKhed, Pune\n")
+      == "1 added, 0 moved, 1 unchanged\n"
+    expect rain("register", "station,district\nKhed,Ratnagiri\n")
+      == "0 added, 1 moved, 0 unchanged\n"
+  })
+}
+
 test "one copy of the register is enough, and with none it isn't started afresh" with scenarios {
   with_archive(() => {
     write_file("archive/stations.first", "rot")
