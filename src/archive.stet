@@ -86,6 +86,11 @@ fn refuse_lost_stations(folder: Path, register: Register) {
 
 // Creates the archive if it's new.
 pub fn register_stations(folder: Path, list: [Station]) -> List<stations.Change> {
+  // Every line of the list is true of the register that's saved.
+  claim before save_register(_, saved) {
+    every station in list { saved.districts.get(station.name) == station.district }
+  }
+
   io.make_folders(folder)
   _lock = io.lock("{folder}/")
   var register = load_register(folder) catch Problem.no_register { Register.new() }
