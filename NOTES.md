@@ -6,9 +6,8 @@
   no sign. It could treat such a day as missing, which would widen a spell's bounds.
 - **Should a spell's lengths look outside the period?** Taken as no, so five days of a month's drought
   are reported as 5 to 5, with `beyond_period`. Reading on to the next wet day would give all of it.
-- **Should `register` refuse names that look like mistakes?** Taken as no. Two lines with one name
-  and different districts are one station that moved. A name with a no-break space after it is another
-  name, so it can split a district in two, each with an `exact` total.
+- **Should `register` refuse names that look like mistakes?** Taken as no. A name with a no-break
+  space after it is another name, so it can split a district in two, each with an `exact` total.
 
 ## Rules that must always hold
 1. A hole or a damaged cell never counts as a dry day, and a true zero always does.
@@ -31,7 +30,8 @@
 - If an input has a station and day twice, its last line counts. Otherwise the last run counts.
 - An interrupted `record` may have stored some of its readings and not others.
 - Names are compared exactly, apart from spaces around them in a CSV.
-- Registering a known station under another district moves it there, with all of its history.
+- Registering a known station under another district moves it there, with all of its history. But
+  one list can't give a station two districts. It may repeat a line.
 - If the two copies of the register differ, the newer one counts, whichever file it's in. If neither
   can have grown from the other, every command refuses to run until one is moved away.
 - If the register has lost stations that have readings, only `stations` still runs, and `record` if

@@ -100,6 +100,7 @@ line of the input to its year and cell.
 
 **The register**
 - Adding or moving a station leaves every station its cells, and every other its district.
+- Every line of a list is true of the register that's saved, so no list gives a station two districts.
 - The register that's loaded has every station of each intact copy, in the same place, and no
   intact copy has a higher revision.
 - No day is reported, and the register isn't changed or saved, until the check for lost stations has

@@ -5,10 +5,11 @@ import io
 import time { Date, Year }
 import ./cell { Rainfall }
 import ./layout { CellIndex, StationNumber }
+import ./listing
 import ./pair { Day }
 import ./period { Period }
 import ./revisions
-import ./stations { Register, Station }
+import ./stations { Register }
 import ./stored { Stored }
 import ./year_files { Receipt, YearFiles }
 
@@ -85,18 +86,21 @@ fn refuse_lost_stations(folder: Path, register: Register) {
 }
 
 // Creates the archive if it's new.
-pub fn register_stations(folder: Path, list: [Station]) -> List<stations.Change> {
+pub fn register_stations(folder: Path, list: [listing.Entry]) -> List<stations.Change> {
   // Every line of the list is true of the register that's saved.
   claim before save_register(_, saved) {
-    every station in list { saved.districts.get(station.name) == station.district }
+    every entry in list {
+      saved.districts.get(entry.station.name) == entry.station.district
+    }
   }
 
+  listing.refuse_two_districts(list)
   io.make_folders(folder)
   _lock = io.lock("{folder}/")
   var register = load_register(folder) catch Problem.no_register { Register.new() }
   refuse_lost_stations(folder, register)
 
-  changes = list.map(station => register.put(station))
+  changes = list.map(entry => register.put(entry.station))
   save_register(folder, register)
   changes
 }

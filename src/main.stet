@@ -2,10 +2,11 @@ import cli
 import io
 import system
 import ./archive { GaugeReport }
+import ./listing
 import ./period { Period }
 import ./reports
 import ./spells { Threshold }
-import ./stations { Filter, Station }
+import ./stations { Filter }
 import ./tables { Output }
 
 // Keeps daily rain gauge readings in the folder ARCHIVE, and tells no rain from no record.
@@ -43,7 +44,7 @@ claim before stations.Register.put(_, _) { archive.refuse_lost_stations returned
 claim before archive.save_register(folder, _) { archive.refuse_lost_stations(folder) returned _ }
 
 fn register(folder: Path, file: Path?, edit output: Output) {
-  changes = archive.register_stations(folder, tables.read<Station>(file))
+  changes = archive.register_stations(folder, listing.read(file))
   counts = stations.Change.all.map(kind => "{changes.count(change => change == kind)} {kind.name}")
   output.add("{counts.join(", ")}\n")
 }

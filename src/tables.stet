@@ -16,6 +16,13 @@ pub BadInput is Shown {
 
 // Reads a CSV that has a header, from standard input if there's no file.
 pub fn read<T: csv.Csv + Owned>(file: Path?) -> List<T> {
+  var records = List<T>()
+  each_row<T>(file, (_, take record) => records.push(record))
+  records
+}
+
+// Reads it in the same way, and gives `handle` each row with the number of its line.
+pub fn each_row<T: csv.Csv + Owned>(file: Path?, handle: fn(Int, take T)) {
   input = io.reader_or_stdin(file).read_all()
 
   // If a transfer broke off, 0.7 may have become 0, which would pass for a dry day.
@@ -25,7 +32,7 @@ pub fn read<T: csv.Csv + Owned>(file: Path?) -> List<T> {
   }
 
   text = input.utf8() else fail BadInput.not_utf8
-  decode_rows<T>(text) catch e {
+  decode_rows<T>(text, handle) catch e {
     fail match e {
       BadInput(bad) => bad
       csv.ParseError(bad) => BadInput.bad_line(bad.line, "{bad.kind.message()}")
@@ -34,7 +41,7 @@ pub fn read<T: csv.Csv + Owned>(file: Path?) -> List<T> {
   }
 }
 
-fn decode_rows<T: csv.Csv + Owned>(text: Str) -> List<T> {
+fn decode_rows<T: csv.Csv + Owned>(text: Str, handle: fn(Int, take T)) {
   var rows = csv.named_reader(text, ',')
   rows.rename_columns(name => name.trim().lower_ascii())
   for column in csv.column_names<T>() {
@@ -43,12 +50,9 @@ fn decode_rows<T: csv.Csv + Owned>(text: Str) -> List<T> {
     }
   }
 
-  var records = List<T>()
   while rows.next() {
-    records.push(rows.decode<T>(csv.RecordOptions { trim_cells: true }))
+    handle(rows.line, rows.decode<T>(csv.RecordOptions { trim_cells: true }))
   }
-
-  records
 }
 
 // Holds a report back until the archive is unlocked. Printing waits for whoever reads it, and they
