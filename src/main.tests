@@ -64,6 +64,65 @@ test "a list that gives a station two districts is refused" with scenarios {
   })
 }
 
+// These are Unicode's white space beyond ASCII, and then the two that have no width.
+const odd_spaces: List<u32> = [
+  0x85, 0xa0, 0x1680, 0x2000, 0x2001, 0x2002, 0x2003, 0x2004, 0x2005, 0x2006, 0x2007, 0x2008,
+  0x2009, 0x200a, 0x2028, 0x2029, 0x202f, 0x205f, 0x3000, 0x200b, 0xfeff,
+]
+
+test "a new name with an odd space anywhere in it is refused" with scenarios {
+  with_archive(() => {
+    for code in odd_spaces {
+      space = Char.of(code) else panic("that's a character")
+      reason = "holds U+{Int(code).hex(4).upper_ascii()}, which looks like a space or like nothing"
+      for name in ["{space}Satara", "Sa{space}tara", "Satara{space}"] {
+        expect refusal("register", "station,district\nWai,Satara\n\nWai,{name}\n")
+          == "line 4: district: {reason}"
+        expect refusal("register", "station,district\n{name},Pune\n") == "line 2: station: {reason}"
+      }
+    }
+
+    expect rain("stations") == three_stations
+  })
+}
+
+test "joiners are allowed in a name, and a byte-order mark before the header" with scenarios {
+  with_archive(() => {
+    row = "वार्\u{200d}या,अक्\u{200c}कलकोट\n"
+    _ = rain("register", "\u{feff}station,district\n{row}")
+    expect rain("stations") == three_stations + row
+  })
+}
+
+test "a list that's refused creates no archive" with scenarios {
+  rows = each("Khed,Pune\nKhed,Ratnagiri", "Wai,Satara\u{a0}")
+  scenarios.run(main, autostart: false, () => {
+    without_folder = refusal("stations")
+    _ = refusal("register", "station,district\n{rows}\n")
+    expect refusal("stations") == without_folder
+  })
+}
+
+test "names with odd spaces that an archive already has keep working" with scenarios {
+  (bhor, satara) = ("Bhor\u{200b}", "Satara\u{a0}")
+  saved = codec.from_hex(
+    "ac24ee14826a008eb9644357616948536174617261c2a04742686f72e2808b4450756e6502"
+  ) else panic("that's hex")
+  with_archive(() => {
+    for side in ["first", "second"] { write_file("archive/stations.{side}", saved) }
+    expect rows_of("stations") == ["Wai,{satara}", "{bhor},Pune"]
+    expect rain("register", "station,district\nWai,Satara\nPatan,{satara}\n{bhor},{satara}\n")
+      == "1 added, 2 moved, 0 unchanged\n"
+    expect refusal("register", "station,district\n{satara},Pune\n").contains("U+00A0")
+    expect refusal("register", "station,district\nWai,{bhor}\n").contains("U+200B")
+
+    record_series(bhor, "2026-07-01", "40")
+    day = "--from 2026-07-01 --to 2026-07-01"
+    expect rows_of("show {day} --station {bhor}") == ["{bhor},2026-07-01,measured,40.0"]
+    expect rows_of("totals {day} --district {satara}") == ["{satara},2,40.0,at_least,1,0,1,0"]
+  })
+}
+
 test "one copy of the register is enough, and with none it isn't started afresh" with scenarios {
   with_archive(() => {
     write_file("archive/stations.first", "rot")
