@@ -94,6 +94,15 @@ pub fn register_stations(folder: Path, list: [listing.Entry]) -> List<stations.C
     }
   }
 
+  // Each name that's saved has no odd space, unless the archive had it already.
+  claim before save_register(_, saved) {
+    every name, district in saved.districts {
+      (listing.is_plain(name) or any load_register(_) returned had { had.districts.has(name) })
+        and (listing.is_plain(district)
+          or any load_register(_) returned had { had.districts.values().has(district) })
+    }
+  }
+
   listing.refuse_two_districts(list)
   io.make_folders(folder)
   _lock = io.lock("{folder}/")

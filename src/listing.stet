@@ -35,3 +35,9 @@ pub fn refuse_two_districts(list: [Entry]) {
     }
   }
 }
+
+pub spec fn is_plain(name: Str) -> Bool {
+  every c in name.char_list() {
+    Int(c) != 0x200b and Int(c) != 0xfeff and (Int(c) < 0x80 or not c.is_space())
+  }
+}
