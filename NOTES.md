@@ -6,8 +6,6 @@
   no sign. It could treat such a day as missing, which would widen a spell's bounds.
 - **Should a spell's lengths look outside the period?** Taken as no, so five days of a month's drought
   are reported as 5 to 5, with `beyond_period`. Reading on to the next wet day would give all of it.
-- **Should `register` refuse names that look like mistakes?** Taken as no. A name with a no-break
-  space after it is another name, so it can split a district in two, each with an `exact` total.
 
 ## Rules that must always hold
 1. A hole or a damaged cell never counts as a dry day, and a true zero always does.
@@ -29,7 +27,8 @@
   since it may have been cut short.
 - If an input has a station and day twice, its last line counts. Otherwise the last run counts.
 - An interrupted `record` may have stored some of its readings and not others.
-- Names are compared exactly, apart from spaces around them in a CSV.
+- A station's name is new unless a station has it, and a district's unless a station is in it, when
+  `register` starts. A list that's refused doesn't create the archive's folder.
 - Registering a known station under another district moves it there, with all of its history. But
   one list can't give a station two districts. It may repeat a line.
 - If the two copies of the register differ, the newer one counts, whichever file it's in. If neither

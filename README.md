@@ -52,6 +52,12 @@ but `totals` take `--station`. Any error exits with 2, and a closed pipe with 14
 A *fallback* is a reading that may have lost a correction, as when its first copy was torn. It still
 counts, and is requested until it's sent again.
 
+`register` refuses a list that gives one station two districts, though a later run can move it. It
+also refuses a new name that holds white space beyond ASCII, such as a no-break space, or U+200B or
+U+FEFF. The joiners U+200C and U+200D are allowed, and names that an archive already has keep working.
+Other names that look alike count as different, since names are compared exactly, apart from spaces
+around them in a CSV.
+
 ## On disk
 Each year has two sparse files, such as 2026.first and 2026.second. A day has a 16-byte cell in
 each, at `(station number * 366 + days since January 1) * 16`, with a CRC-64 of its contents and its
@@ -101,6 +107,7 @@ line of the input to its year and cell.
 **The register**
 - Adding or moving a station leaves every station its cells, and every other its district.
 - Every line of a list is true of the register that's saved, so no list gives a station two districts.
+- `register` saves no new name that holds white space beyond ASCII, U+200B or U+FEFF.
 - The register that's loaded has every station of each intact copy, in the same place, and no
   intact copy has a higher revision.
 - No day is reported, and the register isn't changed or saved, until the check for lost stations has

@@ -103,11 +103,14 @@ pub fn register_stations(folder: Path, list: [listing.Entry]) -> List<stations.C
     }
   }
 
-  listing.refuse_two_districts(list)
+  // A list that's refused leaves no new folder behind.
+  if not io.exists(folder) { listing.refuse_mix_ups(list, Register.new()) }
+
   io.make_folders(folder)
   _lock = io.lock("{folder}/")
   var register = load_register(folder) catch Problem.no_register { Register.new() }
   refuse_lost_stations(folder, register)
+  listing.refuse_mix_ups(list, register)
 
   changes = list.map(entry => register.put(entry.station))
   save_register(folder, register)

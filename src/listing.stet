@@ -1,17 +1,71 @@
 // A list of stations to register, and the mistakes in one that would mix up gauges.
-import ./stations { Name, Station }
+import csv
+import ./stations { Name, Register, Station }
 import ./tables { BadInput }
 
 pub data Entry { line: Int, station: Station }
 
+data Row is csv.Csv { station: Text, district: Text }
+
 pub fn read(file: Path?) -> List<Entry> {
   var list = List<Entry>()
-  tables.each_row<Station>(file, (line, take station) => list.push(Entry { line, station }))
+  tables.each_row<Row>(file, (line, take row) => {
+    name = read_name(line, "station", row.station)
+    district = read_name(line, "district", row.district)
+    list.push(Entry { line, station: Station { name, district } })
+  })
+
   list
 }
 
+fn read_name(line: Int, column: Str, text: Str) -> Name {
+  Name.of(text) else {
+    // A few odd spaces, such as U+2028, are control characters too. They still get their code.
+    refuse_odd_space(line, column, text)
+    reason = "can't be blank, have spaces around it or hold a control character"
+    fail BadInput.bad_line(line, "{column}: {reason}")
+  }
+}
+
+pub fn refuse_mix_ups(list: [Entry], register: Register) {
+  // This comes first, since it explains why two districts that look the same differ.
+  refuse_new_odd_names(list, register)
+  refuse_two_districts(list)
+}
+
+// This isn't a rule of Name, since an archive may have such names already.
+fn refuse_new_odd_names(list: [Entry], register: Register) {
+  claim succeeds == every entry in list {
+    (is_plain(entry.station.name) or register.districts.has(entry.station.name))
+      and (is_plain(entry.station.district)
+        or register.districts.values().has(entry.station.district))
+  }
+
+  known_districts = Set.of(register.districts.values())
+  for entry in list {
+    Station { name, district } = entry.station
+    if not register.districts.has(name) { refuse_odd_space(entry.line, "station", name) }
+    if not known_districts.has(district) { refuse_odd_space(entry.line, "district", district) }
+  }
+}
+
+// The joiners U+200C and U+200D have no width either, but Indian scripts need them.
+fn refuse_odd_space(line: Int, column: Str, name: Str) {
+  claim succeeds == is_plain(name)
+
+  for c in name.chars {
+    if c is '\u{200b}' | '\u{feff}' or (c.is_space() and c > '\u{7f}') {
+      code = "U+{Int(c).hex(4).upper_ascii()}"
+      fail BadInput.bad_line(
+        line,
+        "{column}: holds {code}, which looks like a space or like nothing",
+      )
+    }
+  }
+}
+
 // They'd be two gauges with one name, whose readings would replace each other.
-pub fn refuse_two_districts(list: [Entry]) {
+fn refuse_two_districts(list: [Entry]) {
   claim succeeds == every a in list {
     every b in list {
       a.station.name != b.station.name or a.station.district == b.station.district

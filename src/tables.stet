@@ -22,7 +22,7 @@ pub fn read<T: csv.Csv + Owned>(file: Path?) -> List<T> {
 }
 
 // Reads it in the same way, and gives `handle` each row with the number of its line.
-pub fn each_row<T: csv.Csv + Owned>(file: Path?, handle: fn(Int, take T)) {
+pub fn each_row<T: csv.Csv + Owned>(file: Path?, handle: fn(Int, take T) fails BadInput) {
   input = io.reader_or_stdin(file).read_all()
 
   // If a transfer broke off, 0.7 may have become 0, which would pass for a dry day.
@@ -41,7 +41,7 @@ pub fn each_row<T: csv.Csv + Owned>(file: Path?, handle: fn(Int, take T)) {
   }
 }
 
-fn decode_rows<T: csv.Csv + Owned>(text: Str, handle: fn(Int, take T)) {
+fn decode_rows<T: csv.Csv + Owned>(text: Str, handle: fn(Int, take T) fails BadInput) {
   var rows = csv.named_reader(text, ',')
   rows.rename_columns(name => name.trim().lower_ascii())
   for column in csv.column_names<T>() {
