@@ -278,6 +278,14 @@ test "a spell runs over the new year, and says where the period cuts it" with sc
   })
 }
 
+test "a week's report has the whole of a drought that began before it" with scenarios {
+  with_archive(() => {
+    record_series("Karad", "2026-06-09", "8 {"0 ".repeat(24)} 15")
+    expect rows_of("spells --from 2026-07-01 --to 2026-07-07")
+      == ["Karad,2026-06-10,2026-07-03,24,24,2026-06-10,2026-07-03,no"]
+  })
+}
+
 test "a stretch of zeros in both files isn't a drought" with scenarios {
   with_archive(() => {
     record_series("Lonavala", "2026-01-01", "40 ".repeat(31))
