@@ -697,30 +697,19 @@ table DayKind  | mm: Int? | status: Str {
   damaged      | none     | "damaged"
 }
 
-// The model's week runs over the end of a leap year, where a station's last cell is in use.
-table ModelDate | text: Str    | place: Size {
-  dec_28        | "2024-12-28" | 362
-  dec_29        | "2024-12-29" | 363
-  dec_30        | "2024-12-30" | 364
-  dec_31        | "2024-12-31" | 365
-  jan_1         | "2025-01-01" | 0
-  jan_2         | "2025-01-02" | 1
-  jan_3         | "2025-01-03" | 2
-}
+fn date_of(text: Str) -> Date { Date.parse(text) else panic("that's a date") }
 
 type Weeks = [[DayKind; 7]; 3]
 
-fn fill_archive(weeks: Weeks) {
+fn fill_gauge(gauge: Gauge, days: [DayKind], dates: [Date]) {
   var input = "station,date,mm\n", to_garble = List<(Text, Size)>()
-  for gauge in Gauge.all {
-    for date in ModelDate.all {
-      kind = weeks[Int(gauge)][Int(date)]
-      offset = 16 * (366 * Int(gauge) + date.place)
-      if kind is :hole { continue }
-      input += "{gauge.station},{date.text},{kind.mm else 0}\n"
-      if kind.status != "measured" { to_garble.push(("{date.text[..4]}.first", offset)) }
-      if kind is :damaged { to_garble.push(("{date.text[..4]}.second", offset)) }
-    }
+  for at, kind in days {
+    date = dates[at]
+    offset = 16 * (366 * Int(gauge) + date.day_of_year() - 1)
+    if kind is :hole { continue }
+    input += "{gauge.station},{date},{kind.mm else 0}\n"
+    if kind.status != "measured" { to_garble.push(("{date.year}.first", offset)) }
+    if kind is :damaged { to_garble.push(("{date.year}.second", offset)) }
   }
 
   _ = rain("record", input)
@@ -739,9 +728,9 @@ fn run_around(days: [DayKind], at: Int, passes: fn(DayKind) -> Bool) -> (Int, In
   (first, last)
 }
 
-data ModelRows { show: List<Text> = [], spells: List<Text> = [], requests: List<Text> = [] }
+data ModelRows { show: List<Text> = [], requests: List<Text> = [] }
 
-fn ModelRows.add(edit self, station: Str, days: [DayKind], dates: [Text]) {
+fn ModelRows.add(edit self, station: Str, days: [DayKind], dates: [Date]) {
   for at, day in days {
     @show.push("{station},{dates[at]},{day.status},{day.mm.map(mm => "{mm}.0") else ""}")
 
@@ -749,16 +738,28 @@ fn ModelRows.add(edit self, station: Str, days: [DayKind], dates: [Text]) {
     if day.status != "measured" and from == at {
       @requests.push("{station},{dates[from]},{dates[to]},{to - from + 1},{day.status}")
     }
+  }
+}
 
-    (first, last) = run_around(days, at, other => other.mm == 0)
-    if day.mm != 0 or first != at { continue }
-    (earliest, latest) = run_around(days, at, other => (other.mm else 0) == 0)
-    beyond =
-      ["no", "before", "after", "both"][Int(earliest == 0) + 2 * Int(latest == days.size - 1)]
+// Returns the rows for the period `start..end`. The station has no days but these.
+fn model_spells(station: Str, days: [DayKind], dates: [Date], start: Int, end: Int) -> List<Text> {
+  var rows = List<Text>()
+  back_to = min(start, days.find_where(day => day.mm is not none) else start)
+  on_to = max(end - 1, days.find_last_where(day => day.mm is not none) else start)
+  for first, day in days {
+    if day.mm != 0 or (first > 0 and days[first - 1].mm == 0) { continue }
+    (_, last) = run_around(days, first, other => other.mm == 0)
+    if last < start or first >= end { continue }
+
+    (low, high) = run_around(days, first, other => (other.mm else 0) == 0)
+    open_end = ["no", "before", "after", "both"][Int(low == 0) + 2 * Int(high == days.size - 1)]
+    (earliest, latest) = (max(low, back_to), min(high, on_to))
     lengths = "{last - first + 1},{latest - earliest + 1}"
     outer = "{dates[earliest]},{dates[latest]}"
-    @spells.push("{station},{dates[first]},{dates[last]},{lengths},{outer},{beyond}")
+    rows.push("{station},{dates[first]},{dates[last]},{lengths},{outer},{open_end}")
   }
+
+  rows
 }
 
 fn model_total(days: [DayKind]) -> Text {
@@ -783,14 +784,17 @@ test "each report has just the rows of a plain model" (
   only_near: Gauge?,
 ) with scenarios {
   (start, end) = (min(a, b), max(a, b) + 1)
-  dates = ModelDate.all[start..end].map(date => Text(date.text))
+
+  // The week runs over the end of a leap year, where a station's last cell is in use.
+  dates = date_of("2024-12-28").through(date_of("2025-01-03"))
   filter = only_near.map(gauge => " --district {gauge.district}") else ""
-  options = "--from {dates[0]} --to {dates[dates.size - 1]}{filter}"
+  options = "--from {dates[start]} --to {dates[end - 1]}{filter}"
   chosen = Gauge.all.filter(gauge => gauge.district == (only_near else gauge).district)
 
-  var expected = ModelRows {}
+  var expected = ModelRows {}, expected_spells = List<Text>()
   for gauge in chosen {
-    expected.add(gauge.station, weeks[Int(gauge)][start..end], dates)
+    expected.add(gauge.station, weeks[Int(gauge)][start..end], dates[start..end])
+    expected_spells += model_spells(gauge.station, weeks[Int(gauge)], dates, start, end)
   }
 
   totals = chosen.group_by(gauge => Text(gauge.district)).map((district, members) => {
@@ -799,11 +803,41 @@ test "each report has just the rows of a plain model" (
   })
 
   with_archive(() => {
-    fill_archive(weeks)
+    for gauge in Gauge.all { fill_gauge(gauge, weeks[Int(gauge)], dates) }
     expect rows_of("show {options}") == expected.show
-    expect rows_of("spells {options}") == expected.spells
+    expect rows_of("spells {options}") == expected_spells
     expect rows_of("requests {options}") == expected.requests
     expect rows_of("totals {options}") == totals
+  })
+}
+
+// No day of 2021 or 2026 is among these, so those years have no files.
+const landmarks: List<Text> = [
+  "2020-12-30", "2020-12-31", "2022-01-01", "2022-07-01", "2023-12-30", "2023-12-31", "2024-01-01",
+  "2024-02-29", "2024-12-31", "2025-01-01", "2025-01-02", "2025-12-31", "2027-01-01", "2027-01-02",
+]
+
+type Landmark = Int where 0 <= it < 14
+type Marks = List<(Landmark, DayKind)> where it.size <= 10
+
+test "spells match the model across dry, silent and absent years" (
+  marks: Marks,
+  is_2024_dry: Bool,
+  period_ends: [Landmark; 3],
+) with scenarios {
+  dates = date_of(landmarks[0]).through(date_of(landmarks[13]))
+  places = landmarks.map(text => time.days_between(dates[0], date_of(text)))
+  var days = dates.map(date => if is_2024_dry and date.year == 2024 { DayKind.dry } else { :hole })
+  for (landmark, kind) in marks { days[places[landmark]] = kind }
+
+  with_archive(() => {
+    fill_gauge(:baramati, days, dates)
+    for from in period_ends {
+      for to in period_ends.filter(other => other >= from) {
+        expect rows_of("spells --from {landmarks[from]} --to {landmarks[to]}")
+          == model_spells("Baramati", days, dates, places[from], places[to] + 1)
+      }
+    }
   })
 }
 
