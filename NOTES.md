@@ -4,14 +4,15 @@
 - **Does a reading that fell back to the earlier copy still count?** Taken as yes. It's also requested
   again, since a correction to it may have been lost. `totals` says `provisional`, but `spells` gives
   no sign. It could treat such a day as missing, which would widen a spell's bounds.
-- **Should a spell's lengths look outside the period?** Taken as no, so five days of a month's drought
-  are reported as 5 to 5, with `beyond_period`. Reading on to the next wet day would give all of it.
 
 ## Rules that must always hold
 1. A hole or a damaged cell never counts as a dry day, and a true zero always does.
 2. An interrupted correction leaves the old reading or the new one.
 3. A reading that the archive has accepted isn't lost in a later crash, or with one of its two copies.
+   A repair never loses a reading that either file holds as the day's latest.
 4. Each dry spell is reported with its shortest and longest possible length, given the missing days.
+   One with a wet day on each side has the same row in every period that lists it. One without is
+   marked in `open_end`, and may be longer still.
 5. A district's total has only measured rain in it, and isn't called exact if a day is missing.
 6. Every day that's missing or in doubt is requested again, and no other day is.
 

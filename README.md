@@ -18,7 +18,7 @@ $ rain monsoon record <<END
 > END
 5 new, 0 corrected, 0 confirmed
 $ rain monsoon spells --from 2026-07-01 --to 2026-07-06
-station,from,to,shortest,longest,earliest_from,latest_to,beyond_period
+station,from,to,shortest,longest,earliest_from,latest_to,open_end
 Karad,2026-07-02,2026-07-03,2,4,2026-07-02,2026-07-05,no
 Karad,2026-07-05,2026-07-05,1,4,2026-07-02,2026-07-05,no
 $ rain monsoon totals --from 2026-07-01 --to 2026-07-06
@@ -41,7 +41,7 @@ Each is run as `rain ARCHIVE COMMAND`, where ARCHIVE is a folder. Input and repo
 | `stations` | Lists the stations |
 | `show` | Lists each day as `measured`, `fallback`, `never_reported` or `damaged` |
 | `totals` | Adds up each district's rain. It's `exact`, `at_least` if days are missing, or `provisional` if it includes a fallback |
-| `spells` | Lists dry spells. `--dry-below 2.5` counts light rain as dry. Lengths only count days in the period, and `beyond_period` says at which end a spell may go on |
+| `spells` | Lists each run of dry readings that has a day in the period. `--dry-below 2.5` counts light rain as dry |
 | `requests` | Lists the days to ask for again, and why |
 | `check` | Counts each kind of day in every year, and exits with 1 if `repair` has work to do. Run it after a restart |
 | `repair` | Gives every reading two good copies again |
@@ -51,6 +51,11 @@ but `totals` take `--station`. Any error exits with 2, and a closed pipe with 14
 
 A *fallback* is a reading that may have lost a correction, as when its first copy was torn. It still
 counts, and is requested until it's sent again.
+
+A spell's dates and lengths count days outside the period too, across years. They go back no further
+than the earlier of `--from` and the station's first reading, and on no further than the later of
+`--to` and its last. `open_end` is `no`, `before`, `after` or `both`, for the ends where no wet day was
+found. Such a spell may be longer still than its `longest`.
 
 `register` refuses a list that gives one station two districts, though a later run can move it. It
 also refuses a new name that holds white space beyond ASCII, such as a no-break space, or U+200B or
@@ -121,7 +126,7 @@ line of the input to its year and cell.
   shortest and its longest, and each of those is possible.
 - The days found for `requests` are just those that are missing or fallbacks.
 - Each row of `show`, `spells` and `requests` names a station that was asked for, and matches one of
-  its days, spells or requests in every column: dates, lengths, `beyond_period` and reasons.
+  its days, spells or requests in every column: dates, lengths, `open_end` and reasons.
 - Each row of `totals` adds up every registered station of its district once, and its four counts
   are right. It's `exact` just when no day is missing or a fallback, and `provisional` just when one
   is a fallback. If the `measured` days are right, an `exact` total is the rain that fell, and an

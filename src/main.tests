@@ -261,11 +261,11 @@ fn record_series(station: Str, from: Str, amounts: Str) {
   _ = rain("record", input)
 }
 
-test "a spell runs over the new year, and says where the period cuts it" with scenarios {
+test "a spell runs over the new year, and says where no wet day ends it" with scenarios {
   with_archive(() => {
     record_series("Karad", "2025-12-28", "0 9 0 0 0 - 0 2.4 0")
     expect rain("spells --from 2025-12-27 --to 2026-01-05") == """
-      station,from,to,shortest,longest,earliest_from,latest_to,beyond_period
+      station,from,to,shortest,longest,earliest_from,latest_to,open_end
       Karad,2025-12-28,2025-12-28,1,2,2025-12-27,2025-12-28,before
       Karad,2025-12-30,2026-01-01,3,5,2025-12-30,2026-01-03,no
       Karad,2026-01-03,2026-01-03,1,5,2025-12-30,2026-01-03,no
@@ -273,7 +273,7 @@ test "a spell runs over the new year, and says where the period cuts it" with sc
 
       """
     expect rows_of("spells --from 2026-01-02 --to 2026-01-06 --dry-below 2.5")
-      == ["Karad,2026-01-03,2026-01-05,3,5,2026-01-02,2026-01-06,both"]
+      == ["Karad,2026-01-03,2026-01-05,3,8,2025-12-30,2026-01-06,after"]
     expect refusal("spells --from 2026-01-02 --to 2026-01-06 --dry-below 0").contains("above 0")
   })
 }
@@ -283,6 +283,17 @@ test "a week's report has the whole of a drought that began before it" with scen
     record_series("Karad", "2026-06-09", "8 {"0 ".repeat(24)} 15")
     expect rows_of("spells --from 2026-07-01 --to 2026-07-07")
       == ["Karad,2026-06-10,2026-07-03,24,24,2026-06-10,2026-07-03,no"]
+  })
+}
+
+test "a spell can reach from the first date to the last" with scenarios {
+  with_archive(() => {
+    dates = ["0000-01-01", "2026-07-01", "9999-12-31"]
+    for date in dates { _ = rain("record", readings(["Karad,{date},0"])) }
+    for date in dates {
+      expect rows_of("spells --from {date} --to {date}")
+        == ["Karad,{date},{date},1,3652425,0000-01-01,9999-12-31,both"]
+    }
   })
 }
 

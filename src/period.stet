@@ -48,6 +48,24 @@ pub fn Period.by_year(self) -> List<Period> {
   parts
 }
 
+pub type Side = before | after
+
+// Returns the days on this side of `edge`, in the nearest of these years that has any.
+pub fn next_part(years: [Year], edge: Date, side: Side) -> Period? {
+  match side {
+    :before => {
+      previous = try edge.plus_days(-1)
+      whole = whole_year(try years.filter(year => year <= previous.year).max())
+      Period { from: whole.from, to: min(previous, whole.to) }
+    }
+    :after => {
+      next = try edge.plus_days(1)
+      whole = whole_year(try years.filter(year => year >= next.year).min())
+      Period { from: max(next, whole.from), to: whole.to }
+    }
+  }
+}
+
 test "the parts have each day of the period once, in order" (from: Date, length: u8) {
   to = from.plus_days(5 * Int(length)) else return
   parts = Period { from, to }.by_year()

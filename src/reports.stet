@@ -11,9 +11,16 @@ import ./spells { Spell, Threshold }
 import ./stations { Filter, Register, Station }
 import ./tables { Output }
 import ./tally { Certainty, Tally }
+import ./whole_spells
 
 pub fn print_stations(register: Register, edit output: Output) {
   output.add_table<Station>(add => for (_, station) in register.all() { add(station) })
+}
+
+spec fn is_asked_for(number: StationNumber, name: Str, source: Archive, filter: Filter) -> Bool {
+  any station: Station {
+    station.name == name and source.register.has(number, station) and filter.asks_for(station)
+  }
 }
 
 // The days that were read last are this station's, for this period, and it was asked for.
@@ -21,9 +28,7 @@ spec fn were_read(days: [Day], name: Str, source: Archive, filter: Filter, span:
   last Archive.days(_, number, asked) returned got
     and got == days
     and asked == span
-    and any station: Station {
-      station.name == name and source.register.has(number, station) and filter.asks_for(station)
-    }
+    and is_asked_for(number, name, source, filter)
 }
 
 data DayRow is csv.Csv { station: Text, date: Date, status: pair.Status, mm: Millimeters? }
@@ -52,7 +57,7 @@ pub fn print_days(source: Archive, filter: Filter, span: Period, edit output: Ou
   )
 }
 
-// The ends of the period beyond which a spell may go on. Its lengths only count days inside.
+// The ends of a spell where no wet day was found, so that it may be longer still.
 type OpenEnds = no | before | after | both
 
 table open_ends(may_reach_start: Bool, may_reach_end: Bool) -> OpenEnds {
@@ -70,7 +75,7 @@ data SpellRow is csv.Csv {
   longest: Int,
   earliest_from: Date,
   latest_to: Date,
-  beyond_period: OpenEnds,
+  open_end: OpenEnds,
 }
 
 spec fn SpellRow.describes(self, spell: Spell, span: Period) -> Bool {
@@ -80,8 +85,8 @@ spec fn SpellRow.describes(self, spell: Spell, span: Period) -> Bool {
     and span.offset_of(@latest_to) + 1 == spell.latest_end
     and @shortest == time.days_between(@from, @to) + 1
     and @longest == time.days_between(@earliest_from, @latest_to) + 1
-    and (@beyond_period is :before | :both) == (@earliest_from == span.from)
-    and (@beyond_period is :after | :both) == (@latest_to == span.to)
+    and (@open_end is :before | :both) == (@earliest_from == span.from)
+    and (@open_end is :after | :both) == (@latest_to == span.to)
 }
 
 fn spell_row(station: Station, spell: Spell, span: Period) -> SpellRow {
@@ -95,7 +100,7 @@ fn spell_row(station: Station, spell: Spell, span: Period) -> SpellRow {
     longest: spell.longest(),
     earliest_from: span.date_at(spell.earliest_start),
     latest_to: span.date_at(spell.latest_end - 1),
-    beyond_period: open_ends(spell.earliest_start == 0, spell.latest_end == span.size()),
+    open_end: open_ends(spell.earliest_start == 0, spell.latest_end == span.size()),
   }
 }
 
@@ -107,17 +112,18 @@ pub fn print_spells(
   edit output: Output,
 ) {
   claim before csv.Writer.write_record<SpellRow>(_, row) {
-    last spells.find(days, dry_below) returned found
-      and were_read(days, row.station, source, filter, span)
-      and any spell in found { row.describes(spell, span) }
+    last whole_spells.find(_, listed, number, span, dry_below) returned found
+      and Archive.years returned listed
+      and is_asked_for(number, row.station, source, filter)
+      and any spell in found.spells { row.describes(spell, found.span) }
   }
 
   chosen = source.register.select(filter)
+  years = source.years()
   output.add_table<SpellRow>(
     add => for (number, station) in chosen {
-      for spell in spells.find(source.days(number, span), dry_below) {
-        add(spell_row(station, spell, span))
-      }
+      whole = whole_spells.find(source, years, number, span, dry_below)
+      for spell in whole.spells { add(spell_row(station, spell, whole.span)) }
     }
   )
 }
