@@ -286,6 +286,18 @@ test "a week's report has the whole of a drought that began before it" with scen
   })
 }
 
+test "a spell says that it rests on a torn correction" with scenarios {
+  with_archive(() => {
+    record_series("Lonavala", "2026-06-09", "8 {"0 ".repeat(24)} 15")
+    uncorrected = backup_of("2026.second")
+    record_series("Lonavala", "2026-06-21", "40")
+    write_file("archive/2026.second", uncorrected)
+    overwrite("first", date_of("2026-06-21").day_of_year(), 1, 7)
+    expect rows_of("spells --from {each("2026-06-01", "2026-07-01")} --to 2026-07-31")
+      == ["Lonavala,2026-06-10,2026-07-03,24,24,2026-06-10,2026-07-03,no,1"]
+  })
+}
+
 test "a spell can reach from the first date to the last" with scenarios {
   with_archive(() => {
     dates = ["0000-01-01", "2026-07-01", "9999-12-31"]
