@@ -779,7 +779,12 @@ fn model_spells(station: Str, days: [DayKind], dates: [Date], start: Int, end: I
     (earliest, latest) = (max(low, back_to), min(high, on_to))
     lengths = "{last - first + 1},{latest - earliest + 1}"
     outer = "{dates[earliest]},{dates[latest]}"
-    rows.push("{station},{dates[first]},{dates[last]},{lengths},{outer},{open_end}")
+    var fallbacks = 0
+    for at, other in days {
+      if low - 1 <= at <= high + 1 and other.status == "fallback" { fallbacks += 1 }
+    }
+
+    rows.push("{station},{dates[first]},{dates[last]},{lengths},{outer},{open_end},{fallbacks}")
   }
 
   rows
