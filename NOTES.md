@@ -1,9 +1,7 @@
 # Notes
 
 ## Open questions
-- **Does a reading that fell back to the earlier copy still count?** Taken as yes. It's also requested
-  again, since a correction to it may have been lost. `totals` says `provisional`, but `spells` gives
-  no sign. It could treat such a day as missing, which would widen a spell's bounds.
+None.
 
 ## Rules that must always hold
 1. A hole or a damaged cell never counts as a dry day, and a true zero always does.
@@ -15,6 +13,7 @@
    marked in `open_end`, and may be longer still.
 5. A district's total has only measured rain in it, and isn't called exact if a day is missing.
 6. Every day that's missing or in doubt is requested again, and no other day is.
+7. A spell's row says 0 under `fallback` only if it rests on no fallback.
 
 ## Other rules
 - A reading is 0 to 6553.5 mm, in tenths. A blank, a trace mark or a code such as -99.9 is refused.

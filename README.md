@@ -18,9 +18,9 @@ $ rain monsoon record <<END
 > END
 5 new, 0 corrected, 0 confirmed
 $ rain monsoon spells --from 2026-07-01 --to 2026-07-06
-station,from,to,shortest,longest,earliest_from,latest_to,open_end
-Karad,2026-07-02,2026-07-03,2,4,2026-07-02,2026-07-05,no
-Karad,2026-07-05,2026-07-05,1,4,2026-07-02,2026-07-05,no
+station,from,to,shortest,longest,earliest_from,latest_to,open_end,fallback
+Karad,2026-07-02,2026-07-03,2,4,2026-07-02,2026-07-05,no,0
+Karad,2026-07-05,2026-07-05,1,4,2026-07-02,2026-07-05,no,0
 $ rain monsoon totals --from 2026-07-01 --to 2026-07-06
 district,stations,total_mm,total_is,measured,fallback,never_reported,damaged
 Satara,1,53.5,at_least,5,0,1,0
@@ -50,12 +50,13 @@ Each is run as `rain ARCHIVE COMMAND`, where ARCHIVE is a folder. Input and repo
 but `totals` take `--station`. Any error exits with 2, and a closed pipe with 141.
 
 A *fallback* is a reading that may have lost a correction, as when its first copy was torn. It still
-counts, and is requested until it's sent again.
+counts at its amount, and is requested until it's sent again.
 
 A spell's dates and lengths count days outside the period too, across years. They go back no further
 than the earlier of `--from` and the station's first reading, and on no further than the later of
 `--to` and its last. `open_end` is `no`, `before`, `after` or `both`, for the ends where no wet day was
-found. Such a spell may be longer still than its `longest`.
+found. Such a spell may be longer still than its `longest`. `fallback` is the number of fallbacks from
+`earliest_from` to `latest_to`, and on the wet day at either side.
 
 `register` refuses a list that gives one station two districts, though a later run can move it. It
 also refuses a new name that holds white space beyond ASCII, such as a no-break space, or U+200B or

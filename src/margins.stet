@@ -7,6 +7,7 @@ import ./spells { Spell, Threshold }
 pub data Margin {
   size: Size = 0,  // The days up to the nearest wet one, or else up to the farthest reading.
   dry: Size = 0,   // The dry days in a row next to the period.
+  fallbacks: Size = 0,
   ends_wet: Bool = false,
 }
 
@@ -24,6 +25,7 @@ pub fn Margin.extend(edit self, days: [Day], side: Side, gap: Size, dry_below: T
 
     @size = gap + step + 1
     @ends_wet = reading.rain >= dry_below
+    if reading.is_fallback { @fallbacks += 1 }
     if not @ends_wet and @dry == gap + step { @dry += 1 }
   }
 }
@@ -36,11 +38,20 @@ pub fn widen(spell: Spell, size: Size, before: Margin, after: Margin) -> Spell {
     start: before.size + spell.start,
     end: before.size + spell.end,
     latest_end: before.size + spell.latest_end,
+    fallbacks: spell.fallbacks,
   }
 
   if spell.start == 0 { wide.start -= before.dry }
   if spell.end == size { wide.end += after.dry }
-  if spell.earliest_start == 0 { wide.earliest_start -= before.possibly_dry() }
-  if spell.latest_end == size { wide.latest_end += after.possibly_dry() }
+  if spell.earliest_start == 0 {
+    wide.earliest_start -= before.possibly_dry()
+    wide.fallbacks += before.fallbacks
+  }
+
+  if spell.latest_end == size {
+    wide.latest_end += after.possibly_dry()
+    wide.fallbacks += after.fallbacks
+  }
+
   wide
 }

@@ -76,6 +76,7 @@ data SpellRow is csv.Csv {
   earliest_from: Date,
   latest_to: Date,
   open_end: OpenEnds,
+  fallback: Size,
 }
 
 spec fn SpellRow.describes(self, spell: Spell, span: Period) -> Bool {
@@ -87,6 +88,7 @@ spec fn SpellRow.describes(self, spell: Spell, span: Period) -> Bool {
     and @longest == time.days_between(@earliest_from, @latest_to) + 1
     and (@open_end is :before | :both) == (@earliest_from == span.from)
     and (@open_end is :after | :both) == (@latest_to == span.to)
+    and @fallback == spell.fallbacks
 }
 
 fn spell_row(station: Station, spell: Spell, span: Period) -> SpellRow {
@@ -101,6 +103,7 @@ fn spell_row(station: Station, spell: Spell, span: Period) -> SpellRow {
     earliest_from: span.date_at(spell.earliest_start),
     latest_to: span.date_at(spell.latest_end - 1),
     open_end: open_ends(spell.earliest_start == 0, spell.latest_end == span.size()),
+    fallback: spell.fallbacks,
   }
 }
 

@@ -7,7 +7,13 @@ pub type Threshold = Millimeters where it > 0, "has to be above 0"
 
 // Days `start..end` were all measured dry. If every missing day was dry too, the spell really took
 // `earliest_start..latest_end`. Spells with only missing days between them share that range.
-pub data Spell { earliest_start: Size, start: Size, end: Size, latest_end: Size }
+pub data Spell {
+  earliest_start: Size,
+  start: Size,
+  end: Size,
+  latest_end: Size,
+  fallbacks: Size,  // Those in the outer range, and on the wet day at either side of it.
+}
 
 pub fn Spell.shortest(self) -> Int { @end - @start }
 pub fn Spell.longest(self) -> Int { @latest_end - @earliest_start }
@@ -39,11 +45,10 @@ pub fn find(days: [Day], dry_below: Threshold) -> List<Spell> {
   }
 
   var found = List<Spell>(), next: Size = 0, earliest_start: Size = 0, latest_end: Size = 0
+  var fallbacks: Size = 0
   while next < days.size {
     invariant earliest_start <= next <= days.size and latest_end <= days.size
     invariant earliest_start == 0 or is_wet(days[earliest_start - 1], dry_below)
-
-    // This is why the search for a wet day can go on from where the last spell's ended.
     invariant every at in earliest_start..max(next, latest_end) { not is_wet(days[at], dry_below) }
     invariant next == 0
       or next == days.size
@@ -58,8 +63,15 @@ pub fn find(days: [Day], dry_below: Threshold) -> List<Spell> {
       }
       :dry => {
         end = skip_dry_days(days, next, dry_below)
-        latest_end = skip_to_wet_day(days, max(end, latest_end), dry_below)
-        found.push(Spell { earliest_start, start: next, end, latest_end })
+
+        // Spells that share an outer range only go through it once.
+        if latest_end < end {
+          latest_end = skip_to_wet_day(days, end, dry_below)
+          with_wet_days = days[max(earliest_start - 1, 0)..min(latest_end + 1, days.size)]
+          fallbacks = with_wet_days.count(day => day.status() is :fallback)
+        }
+
+        found.push(Spell { earliest_start, start: next, end, latest_end, fallbacks })
         next = end
       }
     }

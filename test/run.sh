@@ -23,8 +23,8 @@ END
 
 days='--from 2026-07-01 --to 2026-07-06'
 expect_rows rain monsoon spells $days <<END
-Karad,2026-07-02,2026-07-03,2,4,2026-07-02,2026-07-05,no
-Karad,2026-07-05,2026-07-05,1,4,2026-07-02,2026-07-05,no
+Karad,2026-07-02,2026-07-03,2,4,2026-07-02,2026-07-05,no,0
+Karad,2026-07-05,2026-07-05,1,4,2026-07-02,2026-07-05,no,0
 END
 echo 'Satara,1,53.5,at_least,5,0,1,0' | expect_rows rain monsoon totals $days
 echo 'Karad,2026-07-04,2026-07-04,1,never_reported' | expect_rows rain monsoon requests $days
