@@ -79,6 +79,8 @@ takes the next one from the file `revision`, so they keep rising even for a day 
 
 With 5,000 stations and six years, a day's readings took 0.4 s to record, and totals or spells for
 the whole archive about a second. Loading all 10.6 million readings at once took 7 s and 1.2 GB.
+A week's spells took 0.15 s, since no year is read beyond the nearest wet day. With a hundred years of
+files and no wet day in any of them, it took 4 s.
 
 ## What's proved
 **Cells**
@@ -122,12 +124,19 @@ line of the input to its year and cell.
 **Reports**
 - The days behind a report are those in the station's own cells, for each date from `--from` to
   `--to`, whatever bytes the files hold. This assumes that the files don't change meanwhile.
-- No hole or damaged day is among a spell's dry days, and every true zero is.
-- Whatever happened on the missing days, a spell's real length within the period is between its
-  shortest and its longest, and each of those is possible.
+- No hole or damaged day is among a spell's dry days, and every true zero in the period is.
+- Each spell is a whole run of dry readings with a day in the period. It's followed to the nearest wet
+  day at each end, or else to the period's end or the farthest reading, whichever is farther. One with
+  a wet day on each side is the same in every period. This takes the list of years that have files as
+  given. Making that list is only tested.
+- Whatever happened on the missing days, the real length of a spell with a wet day on each side is
+  between its shortest and its longest, and each of those is possible. With an open end, that holds
+  for the part from `earliest_from` to `latest_to`.
+- A spell's `fallback` counts every fallback between those dates and on the wet day at either side, so
+  it's 0 only if there's none.
 - The days found for `requests` are just those that are missing or fallbacks.
 - Each row of `show`, `spells` and `requests` names a station that was asked for, and matches one of
-  its days, spells or requests in every column: dates, lengths, `open_end` and reasons.
+  its days, spells or requests in every column: dates, lengths, counts, `open_end` and reasons.
 - Each row of `totals` adds up every registered station of its district once, and its four counts
   are right. It's `exact` just when no day is missing or a fallback, and `provisional` just when one
   is a fallback. If the `measured` days are right, an `exact` total is the rain that fell, and an
@@ -141,7 +150,7 @@ These stop where a row is handed to the CSV writer. That no row is left out or r
   test/ try real kills and holes.
 - That the CRCs catch flipped bits, torn cells and cells in the wrong place.
 - That each report has all of its rows, in order, by comparing it with a plain model.
-- Saving the register, and noticing that it has lost stations.
+- Saving the register, noticing that it has lost stations, and that a refused list changes nothing.
 - The lock, and that a report that's waiting to be read doesn't hold up a writer.
 - The files' names, what `check` prints, the command line and all CSV.
 

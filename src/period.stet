@@ -48,10 +48,36 @@ pub fn Period.by_year(self) -> List<Period> {
   parts
 }
 
+// How many days after 0000-01-01 a date is.
+pub spec fn position_of(date: Date) -> Int { date.day_number() + 719_528 }
+
+pub spec fn is_in_years(years: [Year], position: Int) -> Bool {
+  any year in years {
+    position_of(whole_year(year).from) <= position <= position_of(whole_year(year).to)
+  }
+}
+
 pub type Side = before | after
+
+// This is 1 for the day beside `edge`, and negative on the other side.
+pub spec fn Side.distance(self, edge: Int, at: Int) -> Int {
+  if self is :before { edge - at } else { at - edge }
+}
 
 // Returns the days on this side of `edge`, in the nearest of these years that has any.
 pub fn next_part(years: [Year], edge: Date, side: Side) -> Period? {
+  claim if result is some(part) {
+    if side is :before { part.to < edge } else { edge < part.from }
+  }
+
+  // No day of these years is passed over.
+  claim every at: Int {
+    if is_in_years(years, at) and side.distance(position_of(edge), at) > 0 {
+      result is some(part)
+        and if side is :before { at <= position_of(part.to) } else { at >= position_of(part.from) }
+    }
+  }
+
   match side {
     :before => {
       previous = try edge.plus_days(-1)

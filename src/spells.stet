@@ -1,6 +1,7 @@
 // Finds one station's dry spells, and how long each could be, given the days that are missing.
 import ./cell { Millimeters }
 import ./pair { Day }
+import ./tally
 
 // A day with less rain than this is dry.
 pub type Threshold = Millimeters where it > 0, "has to be above 0"
@@ -47,9 +48,15 @@ pub fn find(days: [Day], dry_below: Threshold) -> List<Spell> {
   var found = List<Spell>(), next: Size = 0, earliest_start: Size = 0, latest_end: Size = 0
   var fallbacks: Size = 0
   while next < days.size {
+    invariant every spell in found { is_spell(spell, days, dry_below) }
     invariant earliest_start <= next <= days.size and latest_end <= days.size
     invariant earliest_start == 0 or is_wet(days[earliest_start - 1], dry_below)
     invariant every at in earliest_start..max(next, latest_end) { not is_wet(days[at], dry_below) }
+    invariant if next < latest_end {
+      (latest_end == days.size or is_wet(days[latest_end], dry_below))
+        and fallbacks == fallbacks_in(days, earliest_start - 1, latest_end + 1)
+    }
+
     invariant next == 0
       or next == days.size
       or not is_dry(days[next - 1], dry_below)
@@ -81,6 +88,10 @@ pub fn find(days: [Day], dry_below: Threshold) -> List<Spell> {
 }
 
 fn skip_dry_days(days: [Day], from: Size, dry_below: Threshold) -> Size {
+  require from <= days.size
+  claim from <= result <= days.size and (result == days.size or not is_dry(days[result], dry_below))
+  claim every at in from..result { is_dry(days[at], dry_below) }
+
   var end = from
   while end < days.size and weather_of(days[end], dry_below) is :dry { end += 1 }
 
@@ -88,26 +99,30 @@ fn skip_dry_days(days: [Day], from: Size, dry_below: Threshold) -> Size {
 }
 
 fn skip_to_wet_day(days: [Day], from: Size, dry_below: Threshold) -> Size {
+  require from <= days.size
+  claim from <= result <= days.size and (result == days.size or is_wet(days[result], dry_below))
+  claim every at in from..result { not is_wet(days[at], dry_below) }
+
   var end = from
   while end < days.size and weather_of(days[end], dry_below) is not :wet { end += 1 }
 
   end
 }
 
-spec fn is_dry(day: Day, dry_below: Threshold) -> Bool {
+pub spec fn is_dry(day: Day, dry_below: Threshold) -> Bool {
   day is :measured(reading) and reading.rain < dry_below
 }
 
-spec fn is_wet(day: Day, dry_below: Threshold) -> Bool {
+pub spec fn is_wet(day: Day, dry_below: Threshold) -> Bool {
   day is :measured(reading) and reading.rain >= dry_below
 }
 
-spec fn covers(found: [Spell], at: Int) -> Bool {
+pub spec fn covers(found: [Spell], at: Int) -> Bool {
   any spell in found { spell.start <= at < spell.end }
 }
 
 // The inner range is a whole run of dry days, and the outer one a whole run with no wet day.
-spec fn is_spell(spell: Spell, days: [Day], dry_below: Threshold) -> Bool {
+pub spec fn is_spell(spell: Spell, days: [Day], dry_below: Threshold) -> Bool {
   spell.earliest_start <= spell.start < spell.end <= spell.latest_end <= days.size
     and (every at in spell.start..spell.end { is_dry(days[at], dry_below) })
     and (spell.start == 0 or not is_dry(days[spell.start - 1], dry_below))
@@ -115,6 +130,23 @@ spec fn is_spell(spell: Spell, days: [Day], dry_below: Threshold) -> Bool {
     and (every at in spell.earliest_start..spell.latest_end { not is_wet(days[at], dry_below) })
     and (spell.earliest_start == 0 or is_wet(days[spell.earliest_start - 1], dry_below))
     and (spell.latest_end == days.size or is_wet(days[spell.latest_end], dry_below))
+    and spell.fallbacks == fallbacks_in(days, spell.earliest_start - 1, spell.latest_end + 1)
+}
+
+// Either end may lie outside the list.
+pub spec fn fallbacks_in(days: [Day], start: Int, end: Int) -> Int {
+  fallbacks_before(days, end) - fallbacks_before(days, start)
+}
+
+spec fn fallbacks_before(days: [Day], end: Int) -> Int {
+  days[..end.clamp(0, days.size)].count(day => tally.is_fallback(day))
+}
+
+pub proof fn no_fallback_goes_uncounted(spell: Spell, days: [Day], dry_below: Threshold, at: Size) {
+  require is_spell(spell, days, dry_below), spell.earliest_start - 1 <= at <= spell.latest_end
+  require days.get(at) is some(:measured(reading)) and reading.is_fallback
+
+  claim spell.fallbacks > 0
 }
 
 // `was_dry` is one way that the weather could really have gone: it agrees with every measured day.
