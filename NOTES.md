@@ -29,13 +29,13 @@ None.
 - An interrupted `record` may have stored some of its readings and not others.
 - A station's name is new unless a station has it, and a district's unless a station is in it, when
   `register` starts. A list that's refused doesn't create the archive's folder.
-- Registering a known station under another district moves it there, with all of its history. But
-  one list can't give a station two districts. It may repeat a line.
+- Registering a known station under another district moves it there, with all of its history.
 - If the two copies of the register differ, the newer one counts, whichever file it's in. If neither
   can have grown from the other, every command refuses to run until one is moved away.
 - If the register has lost stations that have readings, only `stations` still runs, and `record` if
   the register's two copies are equal. Restore stations.first and stations.second, or make them by
-  registering the same stations in the same order in a new folder.
+  registering the same stations in the same order in a new folder. A name that `register` refuses as
+  new has to be respelled there. The station keeps its readings, which go by its place in the order.
 - A day whose two cells were both wiped to zeros reads as never reported.
 - If one of a year's files comes from a backup, the later reading of each day still counts. It's a
   fallback if only the second file has it.
