@@ -1,7 +1,8 @@
 # Notes
 
 ## Open questions
-None.
+- Does a fallback that's only behind the normal keep a bulletin's row from saying `no_rain`? It's
+  taken not to, since that verdict is about the row's own days. The row is still `provisional`.
 
 ## Rules that must always hold
 1. A hole or a damaged cell never counts as a dry day, and a true zero always does.
@@ -14,6 +15,12 @@ None.
 5. A district's total has only measured rain in it, and isn't called exact if a day is missing.
 6. Every day that's missing or in doubt is requested again, and no other day is.
 7. A spell's row says 0 under `fallback` only if it rests on no fallback.
+8. A hole or a damaged cell never counts as 0.0 in a bulletin's depth or normal, and a departure
+   compares the same days on both sides.
+9. A bulletin's row says `no_rain` only if every gauge measured a true zero on every one of its days,
+   and `exact` only if none of its readings is missing and it rests on no fallback.
+10. However a bulletin's period is cut, a district's rows have each day once, and their depths add up
+    to the whole period's.
 
 ## Other rules
 - A reading is 0 to 6553.5 mm, in tenths. A blank, a trace mark or a code such as -99.9 is refused.
@@ -21,6 +28,10 @@ None.
 - A dry day is one measured at 0.0 mm, unless `--dry-below` says otherwise.
 - A stretch of missing days with no dry reading in it is no spell.
 - A district's total is the sum over its gauges.
+- A fallback doesn't make a bulletin's row `provisional` if it's on a day that isn't covered, or behind
+  a normal that isn't printed. Holes in the base years don't make a row an `estimate`.
+- A normal comes from the stations that are in the district now. Its base years may include the
+  bulletin's own, and their readings of February 29 aren't used.
 - Stations have no opening or closing dates, so each owes a reading for every day that's asked about.
 - A reading can't be withdrawn, only replaced by another.
 - One bad line or unknown station refuses the whole input. So does a last line with no newline,
