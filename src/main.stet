@@ -2,6 +2,7 @@ import cli
 import io
 import system
 import ./archive { GaugeReport }
+import ./bulletin
 import ./listing
 import ./period { Period }
 import ./reports
@@ -18,6 +19,7 @@ type Command =
   | record(file: cli.File?)  // store new, late or corrected readings from a CSV of station,date,mm
   | show(Period, Filter)  // list each day's reading, or why there's none
   | totals(Period, Districts)  // add up each district's rain
+  | bulletin(Period, Districts, bulletin.Options)  // give each district's depth against its normal
   | spells(Period, Filter, Dryness)  // list the dry spells, and how long each could be
   | requests(Period, Filter)  // list the readings to ask for again
   | check  // classify every cell, and exit with 1 if a repair is needed
@@ -80,6 +82,8 @@ fn run(folder: Path, command: Command) -> u8 {
     :show(span, filter) => reports.print_days(archive.open(folder), filter, span, edit output)
     :totals(span, districts) =>
       reports.print_totals(archive.open(folder), districts.names, span, edit output)
+    :bulletin(span, districts, options) =>
+      reports.print_bulletin(archive.open(folder), districts.names, span, options, edit output)
     :spells(span, filter, dryness) =>
       reports.print_spells(archive.open(folder), filter, span, dryness.dry_below, edit output)
     :requests(span, filter) =>

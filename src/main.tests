@@ -577,6 +577,7 @@ test "a register that lacks a station with readings is neither reported from nor
   day = "--from 2026-01-01 --to 2026-01-02"
   command = each(
     "totals {day}",
+    "bulletin {day}",
     "requests {day}",
     "spells {day}",
     "show {day}",
@@ -945,5 +946,63 @@ test "while one copy is current, each day has the last reading sent" (incidents:
       rows = rows_of("show --station Lonavala --from 2026-01-01 --to 2026-01-02")
       expect rows.map(row => cells_of(row, 3, 3)) == last_sent
     }
+  })
+}
+
+// Satara has three stations, Pune one and Sangli two, of which Jath never reports.
+fn with_monsoon(scene: fn()) {
+  scenarios.run(main, autostart: false, () => {
+    list = "Karad,Satara\nBhor,Pune\nWai,Satara\nPatan,Satara\nMiraj,Sangli\nJath,Sangli\n"
+    _ = rain("register", "station,district\n{list}")
+    record_series("Karad", "2026-06-28", "10 0.1 40 0 0")
+    record_series("Wai", "2026-06-28", "20 0.2 - 0 0")
+    record_series("Patan", "2026-06-28", "0.1 - - 0 0.1")
+    record_series("Bhor", "2026-06-28", "0 0 - 0")
+    record_series("Miraj", "2026-06-28", "8 8 0.1 0 0")
+    scene()
+  })
+}
+
+const five_days = "bulletin --from 2026-06-28 --to 2026-07-02"
+
+test "a bulletin adds up the mean reading of each covered day" with scenarios {
+  with_monsoon(() => {
+    expect rain(five_days) == """
+      district,stations,from,to,covered,readings,depth_mm,certainty,normal_mm,departure,category
+      Satara,3,2026-06-28,2026-07-02,4,11,10.2,incomplete,,,no_normal
+      Pune,1,2026-06-28,2026-07-02,3,3,0.0,incomplete,,,no_record
+      Sangli,2,2026-06-28,2026-07-02,5,5,16.1,estimate,,,no_normal
+
+      """
+    expect rows_of("{five_days} --district Satara --min-cover 33")
+      == ["Satara,3,2026-06-28,2026-07-02,5,12,50.2,estimate,,,no_normal"]
+    expect rows_of("{five_days} --district Sangli --min-cover 51")
+      == ["Sangli,2,2026-06-28,2026-07-02,0,0,,incomplete,,,no_record"]
+  })
+}
+
+test "a bulletin says no_rain only while every gauge has a true zero" with scenarios {
+  with_archive(() => {
+    verdict = "bulletin --from 2026-01-01 --to 2026-01-01 --district Pune"
+    for station in ["Lonavala", "Baramati"] { record_series(station, "2026-01-01", "0") }
+    expect cells_of(rows_of(verdict)[0], 4, 10) == "1,2,0.0,exact,,,no_rain"
+    overwrite("first", 1, 1, 7)
+    expect cells_of(rows_of(verdict)[0], 4, 10) == "1,2,0.0,provisional,,,no_normal"
+    overwrite("second", 1, 1, 7)
+    expect cells_of(rows_of(verdict)[0], 4, 10) == "1,1,0.0,estimate,,,no_normal"
+  })
+}
+
+test "a bulletin names the option that has a bad value" with scenarios {
+  with_archive(() => {
+    for value in ["0", "101", "-5", "50.5", "50%", "half"] {
+      expect refusal("{five_days} --min-cover {value}").contains("--min-cover")
+    }
+
+    expect refusal("bulletin --from 2026-02-29 --to 2026-03-01").contains("--from")
+    expect refusal("bulletin --from 2026-03-02 --to 2026-03-01").contains("--from is after --to")
+    expect refusal("{five_days} --station Karad").contains("--station")
+    expect refusal("{five_days} --district pune")
+      == "--district: no station is in the district pune"
   })
 }

@@ -1,8 +1,12 @@
 // The tables that the reading commands print.
+import cli
 import csv
+import format
 import time { Date }
 import ./archive { Archive }
+import ./bulletin { DistrictDay }
 import ./cell { Millimeters }
+import ./depths
 import ./layout { StationNumber }
 import ./pair { Day }
 import ./period { Period }
@@ -212,6 +216,39 @@ pub fn print_totals(source: Archive, districts: [Text], span: Period, edit outpu
   by_district = source.register.by_district(districts)
   output.add_table<TotalRow>(
     add => for district, members in by_district { add(total_row(source, district, members, span)) }
+  )
+}
+
+data BulletinRow is csv.Csv {
+  district: Text,
+  stations: Size,
+  from: Date,
+  to: Date,
+  summary: format.Flat<bulletin.Summary>,
+}
+
+pub fn print_bulletin(
+  source: Archive,
+  districts: [Text],
+  span: Period,
+  options: bulletin.Options,
+  edit output: Output,
+) {
+  by_district = source.register.by_district(districts) catch e {
+    fail cli.invalid("rain", "--district: {e}")
+  }
+
+  output.add_table<BulletinRow>(
+    add => for district, members in by_district {
+      days = depths.daily_tallies(source, members, span).map(tally => DistrictDay { tally })
+      add(BulletinRow {
+        district,
+        stations: members.size,
+        from: span.from,
+        to: span.to,
+        summary: format.Flat(bulletin.sum_up(days, options.min_cover)),
+      })
+    }
   )
 }
 

@@ -10,6 +10,9 @@ pub data Tally {
   damaged: Size = 0,
 }
 
+pub fn Tally.readings(self) -> Int { @measured + @fallback }
+pub fn Tally.missing(self) -> Int { @never_reported + @damaged }
+
 // Missing days can only raise a total, but a fallback's lost correction could also lower it.
 pub type Certainty = exact | at_least | provisional
 
