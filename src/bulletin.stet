@@ -2,15 +2,17 @@
 import cli
 import ./cell { Millimeters }
 import ./depths
+import ./period { Step }
 import ./tally { Tally }
 
 pub type Percent = Int where 1 <= it <= 100
 
 pub data Options {
+  step: Step?,              // give a row for each day, week or month
   min_cover: Percent = 50,  // a day is covered if this share of the stations have a reading
 }
 
-pub Options is cli.Cli { min_cover as "--min-cover PERCENT" }
+pub Options is cli.Cli { step as "--by STEP", min_cover as "--min-cover PERCENT" }
 
 // One day in one district.
 pub data DistrictDay { tally: Tally }

@@ -981,6 +981,21 @@ test "a bulletin adds up the mean reading of each covered day" with scenarios {
   })
 }
 
+test "a bulletin is cut into rows that stay inside the period" with scenarios {
+  with_monsoon(() => {
+    expect rows_of("{five_days} --by month --min-cover 33 --district Satara --district Sangli") == [
+      "Satara,3,2026-06-28,2026-06-30,3,6,50.2,estimate,,,no_normal",
+      "Satara,3,2026-07-01,2026-07-02,2,6,0.0,exact,,,no_normal",
+      "Sangli,2,2026-06-28,2026-06-30,3,3,16.1,estimate,,,no_normal",
+      "Sangli,2,2026-07-01,2026-07-02,2,2,0.0,estimate,,,no_normal",
+    ]
+    expect rows_of("bulletin --from 9999-12-23 --to 9999-12-31 --by week --district Pune") == [
+      "Pune,1,9999-12-23,9999-12-29,0,0,,incomplete,,,no_record",
+      "Pune,1,9999-12-30,9999-12-31,0,0,,incomplete,,,no_record",
+    ]
+  })
+}
+
 test "a bulletin says no_rain only while every gauge has a true zero" with scenarios {
   with_archive(() => {
     verdict = "bulletin --from 2026-01-01 --to 2026-01-01 --district Pune"
@@ -999,6 +1014,7 @@ test "a bulletin names the option that has a bad value" with scenarios {
       expect refusal("{five_days} --min-cover {value}").contains("--min-cover")
     }
 
+    expect refusal("{five_days} --by year").contains("--by")
     expect refusal("bulletin --from 2026-02-29 --to 2026-03-01").contains("--from")
     expect refusal("bulletin --from 2026-03-02 --to 2026-03-01").contains("--from is after --to")
     expect refusal("{five_days} --station Karad").contains("--station")

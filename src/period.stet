@@ -48,6 +48,28 @@ pub fn Period.by_year(self) -> List<Period> {
   parts
 }
 
+pub type Step = day | week | month
+
+// Weeks start on the period's first day, and months are the calendar's. With no step, it stays
+// whole.
+pub fn Period.cut(self, step: Step?) -> List<Period> {
+  var parts = List<Period>(), start: Size = 0
+  while start < @size() {
+    from = @date_at(start)
+    length = match step {
+      none => @size()
+      some(:day) => 1
+      some(:week) => 7
+      some(:month) => time.days_in_month(from.year, from.month) - from.day + 1
+    }
+
+    start = min(start + length, @size())
+    parts.push(Period { from, to: @date_at(start - 1) })
+  }
+
+  parts
+}
+
 // How many days after 0000-01-01 a date is.
 pub spec fn position_of(date: Date) -> Int { date.day_number() + 719_528 }
 
@@ -97,4 +119,22 @@ test "the parts have each day of the period once, in order" (from: Date, length:
   parts = Period { from, to }.by_year()
   expect parts.flat_map(part => part.from.through(part.to)) == from.through(to)
   expect parts.all(part => part.from.year == part.to.year)
+}
+
+test "a period is cut into days, weeks from its start, or calendar months" (
+  from: Date,
+  length: u8,
+) {
+  span = Period { from, to: from.plus_days(length) else return }
+  dates = from.through(span.to)
+  expect span.cut(none) == [span]
+  for step in Step.all {
+    groups = dates.group_by(date => match step {
+      :day => date.day_number()
+      :week => time.days_between(from, date) / 7
+      :month => 12 * date.year + date.month
+    })
+
+    expect span.cut(step).map(part => part.from.through(part.to)) == groups.values()
+  }
 }

@@ -227,6 +227,26 @@ data BulletinRow is csv.Csv {
   summary: format.Flat<bulletin.Summary>,
 }
 
+// `days` has each day of `span`, and the row is for a part of that.
+fn bulletin_row(
+  district: Str,
+  station_count: Size,
+  days: [DistrictDay],
+  span: Period,
+  part: Period,
+  min_cover: bulletin.Percent,
+) -> BulletinRow {
+  start = time.days_between(span.from, part.from)
+  summary = bulletin.sum_up(days[start..start + part.size()], min_cover)
+  BulletinRow {
+    district,
+    stations: station_count,
+    from: part.from,
+    to: part.to,
+    summary: format.Flat(summary),
+  }
+}
+
 pub fn print_bulletin(
   source: Archive,
   districts: [Text],
@@ -241,13 +261,9 @@ pub fn print_bulletin(
   output.add_table<BulletinRow>(
     add => for district, members in by_district {
       days = depths.daily_tallies(source, members, span).map(tally => DistrictDay { tally })
-      add(BulletinRow {
-        district,
-        stations: members.size,
-        from: span.from,
-        to: span.to,
-        summary: format.Flat(bulletin.sum_up(days, options.min_cover)),
-      })
+      for part in span.cut(options.step) {
+        add(bulletin_row(district, members.size, days, span, part, options.min_cover))
+      }
     }
   )
 }
