@@ -6,7 +6,6 @@ import time { Date }
 import ./archive { Archive }
 import ./bulletin { DistrictDay }
 import ./cell { Millimeters }
-import ./depths
 import ./layout { StationNumber }
 import ./pair { Day }
 import ./period { Period }
@@ -260,7 +259,7 @@ pub fn print_bulletin(
 
   output.add_table<BulletinRow>(
     add => for district, members in by_district {
-      days = depths.daily_tallies(source, members, span).map(tally => DistrictDay { tally })
+      days = bulletin.read_days(source, members, span, options.base)
       for part in span.cut(options.step) {
         add(bulletin_row(district, members.size, days, span, part, options.min_cover))
       }
