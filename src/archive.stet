@@ -9,8 +9,9 @@ import ./listing
 import ./pair { Day }
 import ./period { Period }
 import ./revisions
-import ./stations { Register }
+import ./stations { Register, Station }
 import ./stored { Stored }
+import ./tally { Tally }
 import ./year_files { Receipt, YearFiles }
 
 pub type Problem = no_register | damaged_register | conflicting_registers | outdated_register
@@ -258,6 +259,36 @@ pub spec fn Archive.has(self, station: StationNumber, date: Date, day: Day) -> B
       contents.has(date.year, stored.place_of(station, date), day)
     }
   }
+}
+
+// Returns a tally of these stations' readings for each day of the period, in order.
+pub fn Archive.daily_tallies(
+  self,
+  members: [(StationNumber, Station)],
+  span: Period,
+) -> List<Tally> {
+  var tallies = List<Tally>()
+  for part in span.by_year() { tallies.append(@tallies_in_one_year(members, part)) }
+  tallies
+}
+
+// Opening the files costs about as much as a station's season, so it's done once for them all.
+fn Archive.tallies_in_one_year(
+  self,
+  members: [(StationNumber, Station)],
+  span: Period,
+) -> List<Tally> {
+  require span.from.year == span.to.year
+
+  reader = YearFiles { folder: @folder, year: span.from.year }.reader()
+  var tallies = List.filled(span.size(), Tally {})
+  for (number, _) in members {
+    for at, day in reader.days(layout.index_of(number, span.from), span.size()) {
+      tallies[at].add([day])
+    }
+  }
+
+  tallies
 }
 
 pub fn Archive.years(self) -> List<Year> { year_files.years_in(@folder) }

@@ -2,7 +2,6 @@
 import cli
 import ./archive { Archive }
 import ./cell { Millimeters }
-import ./depths
 import ./layout { StationNumber }
 import ./normals { BaseYears, Normal }
 import ./period { Period, Step }
@@ -31,8 +30,7 @@ pub fn read_days(
   span: Period,
   base: BaseYears?,
 ) -> List<DistrictDay> {
-  var days =
-    depths.daily_tallies(source, members, span).map(tally => DistrictDay { tally, normal: none })
+  var days = source.daily_tallies(members, span).map(tally => DistrictDay { tally, normal: none })
   if base is some(years) {
     for at, normal in normals.of_each_day(source, members, years, span) { days[at].normal = normal }
   }
@@ -72,7 +70,7 @@ pub data Summary {
 pub fn sum_up(days: [DistrictDay], min_cover: Percent) -> Summary {
   covered = days.filter(day => day.is_covered(min_cover))
   has_record = 5 * covered.size >= 4 * days.size
-  depth_mm = total_of(covered.map(day => depths.depth_of(day.tally)))
+  depth_mm = total_of(covered.map(day => day.tally.depth()))
   normal_mm = total_of(covered.map(day => day.normal?.depth))
   departure = if has_record { departure_of(depth_mm, normal_mm) } else { none }
   has_fallback = covered.any(day => day.tally.fallback > 0)

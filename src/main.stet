@@ -42,6 +42,10 @@ claim before archive.Archive.days(source, _, _) {
   any archive.refuse_lost_stations(_, checked) returned _ { identical(checked, source.register) }
 }
 
+claim before archive.Archive.daily_tallies(source, _, _) {
+  any archive.refuse_lost_stations(_, checked) returned _ { identical(checked, source.register) }
+}
+
 claim before stations.Register.put(_, _) { archive.refuse_lost_stations returned _ }
 claim before archive.save_register(folder, _) { archive.refuse_lost_stations(folder) returned _ }
 

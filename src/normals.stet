@@ -2,7 +2,6 @@
 import time { Date, Year }
 import ./archive { Archive }
 import ./cell { Millimeters }
-import ./depths
 import ./layout { StationNumber }
 import ./period { Period }
 import ./stations { Station }
@@ -32,7 +31,7 @@ pub data Normal { depth: Millimeters, has_fallback: Bool }
 data Sample { total: Millimeters = 0, years: Size = 0, has_fallback: Bool = false }
 
 fn Sample.add(edit self, day: Tally) {
-  depth = depths.depth_of(day) else return
+  depth = day.depth() else return
   @total += depth
   @years += 1
   if day.fallback > 0 { @has_fallback = true }
@@ -79,7 +78,7 @@ fn in_one_year(
   var samples = List.filled(dates.size, Sample {})
   for year in base.first..=base.last {
     window = Period { from: counterpart(span.from, year), to: counterpart(span.to, year) }
-    tallies = depths.daily_tallies(source, members, window)
+    tallies = source.daily_tallies(members, window)
     for at, date in dates {
       samples[at].add(tallies[time.days_between(window.from, counterpart(date, year))])
     }

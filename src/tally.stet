@@ -13,6 +13,11 @@ pub data Tally {
 pub fn Tally.readings(self) -> Int { @measured + @fallback }
 pub fn Tally.missing(self) -> Int { @never_reported + @damaged }
 
+// The mean of the readings. A hole or a damaged day is no reading, so it doesn't pull that down.
+pub fn Tally.depth(self) -> Millimeters? {
+  if @readings() == 0 { none } else { @rain.div(@readings(), :half_up) }
+}
+
 // Missing days can only raise a total, but a fallback's lost correction could also lower it.
 pub type Certainty = exact | at_least | provisional
 
