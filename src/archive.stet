@@ -267,8 +267,25 @@ pub fn Archive.daily_tallies(
   members: [(StationNumber, Station)],
   span: Period,
 ) -> List<Tally> {
+  claim never uses files except [files.read]
+  claim if succeeds { result.size == span.offset_of(span.to) + 1 }
+  claim every date: Date {
+    if succeeds and span.has(date) { @adds_up(members, date, result[span.offset_of(date)]) }
+  }
+
   var tallies = List<Tally>()
-  for part in span.by_year() { tallies.append(@tallies_in_one_year(members, part)) }
+  parts = span.by_year()
+  for at, part in parts {
+    invariant tallies.size == if at == 0 { 0 } else { span.offset_of(parts[at - 1].to) + 1 }
+    invariant every date: Date {
+      if 0 <= span.offset_of(date) < tallies.size {
+        @adds_up(members, date, tallies[span.offset_of(date)])
+      }
+    }
+
+    tallies.append(@tallies_in_one_year(members, part))
+  }
+
   tallies
 }
 
@@ -279,16 +296,40 @@ fn Archive.tallies_in_one_year(
   span: Period,
 ) -> List<Tally> {
   require span.from.year == span.to.year
+  claim if succeeds { result.size == span.offset_of(span.to) + 1 }
+  claim every date: Date {
+    if succeeds and span.has(date) { @adds_up(members, date, result[span.offset_of(date)]) }
+  }
 
   reader = YearFiles { folder: @folder, year: span.from.year }.reader()
   var tallies = List.filled(span.size(), Tally {})
-  for (number, _) in members {
-    for at, day in reader.days(layout.index_of(number, span.from), span.size()) {
-      tallies[at].add([day])
+  for done, (number, _) in members {
+    invariant tallies.size == span.offset_of(span.to) + 1
+    invariant every date: Date {
+      if span.has(date) {
+        @adds_up(members[..done], date, tallies[span.offset_of(date)])
+      }
     }
+
+    days = reader.days(layout.index_of(number, span.from), span.size())
+    tally.add_one_to_each(edit tallies, days)
   }
 
   tallies
+}
+
+// Whatever that year's files hold, `sum` is the tally of these stations' cells for this date.
+pub spec fn Archive.adds_up(
+  self,
+  members: [(StationNumber, Station)],
+  date: Date,
+  sum: Tally,
+) -> Bool {
+  every contents: Stored {
+    if (YearFiles { folder: @folder, year: date.year }).hold(contents) {
+      sum.counts(contents.days_on(date, members))
+    }
+  }
 }
 
 pub fn Archive.years(self) -> List<Year> { year_files.years_in(@folder) }

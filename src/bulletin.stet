@@ -5,6 +5,7 @@ import ./cell { Millimeters }
 import ./layout { StationNumber }
 import ./normals { BaseYears, Normal }
 import ./period { Period, Step }
+import ./rounding
 import ./stations { Station }
 import ./tally { Tally }
 
@@ -101,7 +102,7 @@ fn total_of(amounts: [Millimeters?]) -> Millimeters? {
 
 fn departure_of(depth_mm: Millimeters?, normal_mm: Millimeters?) -> Int? {
   (depth, normal) = (try depth_mm, try normal_mm)
-  if normal == 0 { none } else { (depth - normal).units.mul_div(100, normal.units, :half_up) }
+  if normal == 0 { none } else { rounding.percent(depth - normal, normal) }
 }
 
 table certainty_of(has_fallback: Bool, lacks_a_day: Bool, lacks_a_reading: Bool) -> Certainty {

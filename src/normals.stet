@@ -4,6 +4,7 @@ import ./archive { Archive }
 import ./cell { Millimeters }
 import ./layout { StationNumber }
 import ./period { Period }
+import ./rounding
 import ./stations { Station }
 import ./tally { Tally }
 
@@ -39,7 +40,7 @@ fn Sample.add(edit self, day: Tally) {
 
 fn Sample.normal(self, base: BaseYears) -> Normal? {
   if 5 * @years < 4 * (base.last - base.first + 1) { return none }
-  Normal { depth: @total.div(@years, :half_up), has_fallback: @has_fallback }
+  Normal { depth: rounding.mean(@total, @years), has_fallback: @has_fallback }
 }
 
 // February 29 takes February 28's normal, even from a base year that has both.

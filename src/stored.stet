@@ -4,6 +4,7 @@ import time { Date, Year }
 import ./cell { Cell }
 import ./layout { StationNumber }
 import ./pair { Day, Pair }
+import ./stations { Station }
 
 // The bytes of a year's two files.
 pub data Stored { first: List<u8>, second: List<u8> }
@@ -29,6 +30,16 @@ pub spec fn Stored.pair_at(self, index: Int) -> Pair {
 // The pair with this index reads as this day.
 pub spec fn Stored.has(self, year: Year, index: Int, day: Day) -> Bool {
   0 <= index < 1 << 48 and day == @pair_at(index).classify(layout.address_of(year, index))
+}
+
+// What each of these stations' cells read as on this date.
+pub spec fn Stored.days_on(self, date: Date, members: [(StationNumber, Station)]) -> [Day] {
+  members.map(((number, _)) => @day_of(number, date))
+}
+
+pub spec fn Stored.day_of(self, station: StationNumber, date: Date) -> Day {
+  index = place_of(station, date)
+  @pair_at(index).classify(layout.address_of(date.year, index))
 }
 
 // Neither file has a byte beyond this many blocks.

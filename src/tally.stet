@@ -1,6 +1,7 @@
 // Adds up rain, and counts the days behind the sum.
 import ./cell { Millimeters }
 import ./pair { Day }
+import ./rounding { rounded }
 
 pub data Tally {
   rain: Millimeters = 0,
@@ -15,8 +16,14 @@ pub fn Tally.missing(self) -> Int { @never_reported + @damaged }
 
 // The mean of the readings. A hole or a damaged day is no reading, so it doesn't pull that down.
 pub fn Tally.depth(self) -> Millimeters? {
-  if @readings() == 0 { none } else { @rain.div(@readings(), :half_up) }
+  claim (result is none) == not @has_reading()
+  claim if result is some(depth) { depth.units == @mean_tenths() }
+
+  if @readings() == 0 { none } else { rounding.mean(@rain, @readings()) }
 }
+
+pub spec fn Tally.has_reading(self) -> Bool { @measured + @fallback > 0 }
+pub spec fn Tally.mean_tenths(self) -> Int { rounded(@rain.units, @measured + @fallback) }
 
 // Missing days can only raise a total, but a fallback's lost correction could also lower it.
 pub type Certainty = exact | at_least | provisional
@@ -50,6 +57,21 @@ pub fn Tally.add(edit self, days: [Day]) {
   }
 }
 
+pub fn add_one_to_each(edit tallies: [Tally], days: [Day]) {
+  require tallies.size == days.size
+  claim every at, day in days { tallies[at].is_one_more((old tallies)[at], day) }
+
+  for at, day in days { tallies[at].add([day]) }
+}
+
+pub spec fn Tally.is_one_more(self, before: Tally, day: Day) -> Bool {
+  @rain.units == before.rain.units + measured_tenths(day)
+    and @measured == before.measured + Int(is_certain(day))
+    and @fallback == before.fallback + Int(is_fallback(day))
+    and @never_reported == before.never_reported + Int(day is :never_reported)
+    and @damaged == before.damaged + Int(day is :damaged)
+}
+
 pub spec fn measured_tenths(day: Day) -> Int {
   if day is :measured(reading) { reading.rain.units } else { 0 }
 }
@@ -75,4 +97,18 @@ pub proof fn total_is_honest(sum: Tally, days: [Day], tenths_that_fell: [Size]) 
 
   claim if sum.certainty() is :exact { tenths_that_fell.sum() == sum.rain.units }
   claim if sum.certainty() is :at_least { tenths_that_fell.sum() >= sum.rain.units }
+}
+
+// A depth is what it would be if the gauges with a hole or a damaged cell weren't there at all.
+pub proof fn depth_ignores_missing_days(sum: Tally, days: [Day]) {
+  require sum.counts(days)
+
+  spec readings = days.filter(day => day is :measured(_))
+  claim (sum.depth() is none) == readings.is_empty()
+  claim if sum.depth() is some(depth) {
+    depth.units == rounded(readings.sum(day => measured_tenths(day)), readings.size)
+  }
+
+  prove sum.measured + sum.fallback == readings.size
+  prove sum.rain.units == readings.sum(day => measured_tenths(day))
 }
