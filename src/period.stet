@@ -53,8 +53,12 @@ pub type Step = day | week | month
 // Weeks start on the period's first day, and months are the calendar's. With no step, it stays
 // whole.
 pub fn Period.cut(self, step: Step?) -> List<Period> {
+  claim @is_cut_into(result)
+
   var parts = List<Period>(), start: Size = 0
   while start < @size() {
+    invariant @begins_with(parts, start)
+
     from = @date_at(start)
     length = match step {
       none => @size()
@@ -68,6 +72,23 @@ pub fn Period.cut(self, step: Step?) -> List<Period> {
   }
 
   parts
+}
+
+// The parts have each day of the period once, in order.
+pub spec fn Period.is_cut_into(self, parts: [Period]) -> Bool {
+  @begins_with(parts, @offset_of(@to) + 1)
+}
+
+// The parts have each of its first `count` days once, in order.
+pub spec fn Period.begins_with(self, parts: [Period], count: Int) -> Bool {
+  count == @days_in(parts) and every at, part in parts {
+    @offset_of(part.from) == @days_in(parts[..at]) and @has(part.from) and @has(part.to)
+  }
+}
+
+// How many days into the period the last of these parts ends.
+pub spec fn Period.days_in(self, parts: [Period]) -> Int {
+  if parts.last() is some(last) { @offset_of(last.to) + 1 } else { 0 }
 }
 
 // How many days after 0000-01-01 a date is.

@@ -253,6 +253,19 @@ pub fn print_bulletin(
   options: bulletin.Options,
   edit output: Output,
 ) {
+  // A row sums up one part of the period, at all of its district's stations and no others.
+  claim before csv.Writer.write_record<BulletinRow>(_, row) {
+    last bulletin.read_days(_, members, span, options.base) returned days
+      and members == stations.in_district(source.register.all(), row.district)
+      and row.stations == members.size
+      and last Period.cut(span, options.step) returned parts
+      and any part in parts {
+        row.from == part.from
+          and row.to == part.to
+          and row.summary.value.describes(bulletin.days_of(days, span, part), options.min_cover)
+      }
+  }
+
   by_district = source.register.by_district(districts) catch e {
     fail cli.invalid("rain", "--district: {e}")
   }
