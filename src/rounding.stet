@@ -14,10 +14,7 @@ pub fn percent(part: Millimeters, whole: Millimeters) -> Int {
   require whole > 0
   claim result == rounded(100 * part.units, whole.units)
 
-  share =
-    part.units.mul_div(100, whole.units, :half_up) else panic("that much rain can't be recorded")
-  proof only_one_is_nearest(share, 100 * part.units, whole.units)
-  share
+  part.units.mul_div(100, whole.units, :half_up) else panic("that much rain can't be recorded")
 }
 
 // The whole number that's nearest to a fraction.
