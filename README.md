@@ -41,13 +41,14 @@ Each is run as `rain ARCHIVE COMMAND`, where ARCHIVE is a folder. Input and repo
 | `stations` | Lists the stations |
 | `show` | Lists each day as `measured`, `fallback`, `never_reported` or `damaged` |
 | `totals` | Adds up each district's rain. It's `exact`, `at_least` if days are missing, or `provisional` if it includes a fallback |
+| `bulletin` | Gives each district's depth of rain, and how far that is from normal |
 | `spells` | Lists each run of dry readings that has a day in the period. `--dry-below 2.5` counts light rain as dry |
 | `requests` | Lists the days to ask for again, and why |
 | `check` | Counts each kind of day in every year, and exits with 1 if `repair` has work to do. Run it after a restart |
 | `repair` | Gives every reading two good copies again |
 
-`show`, `totals`, `spells` and `requests` need `--from` and `--to`. They take `--district`, and all
-but `totals` take `--station`. Any error exits with 2, and a closed pipe with 141.
+`show`, `totals`, `bulletin`, `spells` and `requests` need `--from` and `--to`. They take `--district`,
+and all but `totals` and `bulletin` take `--station`. Any error exits with 2, and a closed pipe with 141.
 
 A *fallback* is a reading that may have lost a correction, as when its first copy was torn. It still
 counts at its amount, and is requested until it's sent again.
@@ -63,6 +64,60 @@ also refuses a new name that holds white space beyond ASCII, such as a no-break 
 U+FEFF. The joiners U+200C and U+200D are allowed, and names that an archive already has keep working.
 Other names that look alike count as different, since names are compared exactly, apart from spaces
 around them in a CSV.
+
+## Bulletins
+```
+$ printf 'station,district\nWai,Satara\n' | rain monsoon register
+1 added, 0 moved, 0 unchanged
+$ rain monsoon record <<END
+> station,date,mm
+> Wai,2026-07-01,20.5
+> Wai,2026-07-03,0
+> Karad,2025-07-01,25
+> Karad,2025-07-02,4
+> Karad,2025-07-03,2
+> END
+5 new, 0 corrected, 0 confirmed
+$ rain monsoon bulletin --from 2026-07-01 --to 2026-07-04 --by day --normal 2025-2025
+district,stations,from,to,covered,readings,depth_mm,certainty,normal_mm,departure,category
+Satara,2,2026-07-01,2026-07-01,1,2,31.0,exact,25.0,24,excess
+Satara,2,2026-07-02,2026-07-02,1,1,0.0,estimate,4.0,-100,large_deficient
+Satara,2,2026-07-03,2026-07-03,1,2,0.0,exact,2.0,-100,no_rain
+Satara,2,2026-07-04,2026-07-04,0,0,,incomplete,,,no_record
+```
+
+An `estimate` may be too high or too low, unlike a total that's `at_least`. A gauge with no reading,
+like Wai on July 2, may have had more rain than the others or less.
+
+A district has one row for the period, or one for each part with `--by day`, `--by week` or
+`--by month`. Weeks start at `--from`, and months are the calendar's.
+
+A day's *depth* is the mean of its readings, to the nearest tenth, with halves rounded up. Holes and
+damaged cells are left out. A day is *covered* if at least half of the district's stations have a
+reading, or the share that `--min-cover PERCENT` gives. `covered`, `readings`, `depth_mm` and
+`normal_mm` count only those days.
+
+`--normal 1991-2020` gives the base years. A date's *normal* is the mean of the district's depths on
+that month and day, over the base years that have any reading then. It takes four fifths of them, and
+February 29 uses February 28's. `normal_mm` is empty if a covered day has no normal. `departure` is how
+far `depth_mm` is from it, in whole percent, and is empty for a normal of 0.0 or for `no_record`.
+
+`certainty` and `category` are each the first that applies.
+
+| `certainty` | When |
+|-|-|
+| `provisional` | A fallback is behind the printed depth or normal |
+| `incomplete` | A day isn't covered |
+| `estimate` | A station lacks a reading on some day |
+| `exact` | Otherwise |
+
+| `category` | When |
+|-|-|
+| `no_record` | Fewer than four fifths of the days are covered |
+| `no_rain` | Every station measured 0.0 on every day, with no fallback |
+| `no_normal` | There's no departure |
+| `large_excess`, `excess`, `normal`, `deficient` | The departure is at least 60, 20, -19 or -59, in that order |
+| `large_deficient` | Otherwise |
 
 ## On disk
 Each year has two sparse files, such as 2026.first and 2026.second. A day has a 16-byte cell in
@@ -80,7 +135,8 @@ takes the next one from the file `revision`, so they keep rising even for a day 
 With 5,000 stations and six years, a day's readings took 0.4 s to record, and totals or spells for
 the whole archive about a second. Loading all 10.6 million readings at once took 7 s and 1.2 GB.
 A week's spells took 0.15 s, since no year is read beyond the nearest wet day. With a hundred years of
-files and no wet day in any of them, it took 4 s.
+files and no wet day in any of them, it took 4 s. With 2,000 stations, a season's bulletin against
+thirty base years took 0.6 s, where `totals` over those years took 1.9 s.
 
 ## What's proved
 **Cells**
@@ -142,7 +198,20 @@ line of the input to its year and cell.
   is a fallback. If the `measured` days are right, an `exact` total is the rain that fell, and an
   `at_least` total is no more than that.
 
-These stop where a row is handed to the CSV writer. That no row is left out or repeated is only tested.
+**Bulletins**
+- A day's depth is the rounded mean of the readings in its stations' own cells for that date. A hole or
+  a damaged cell is in neither the sum nor the count, but its station counts toward the share to cover.
+- A date's normal is the rounded mean of such depths, over just the base years that have a reading on
+  that month and day, and it's missing just when those are fewer than four fifths.
+- Each row is for one part of the period, at all of its district's stations, and every column follows
+  the rules above. Its depth and its normal add up the same days.
+- `no_rain` means that every gauge measured a true zero on every day of the row. `exact` means that
+  none of those readings is missing, and that no fallback is among them or behind a printed normal.
+- However a period is cut, the parts have each day once, and their depths add up to the whole period's.
+  That the cuts fall at the ends of days, weeks or months is only tested.
+
+The claims about reports and bulletins stop where a row is handed to the CSV writer. That no row is left
+out or repeated is only tested.
 
 ## What's only tested
 - That the files keep accepted readings through kills, power cuts, torn writes, failed syncs, a file

@@ -27,6 +27,7 @@ record_during requests $days
 record_during show $days
 record_during spells $days
 record_during totals $days
+record_during bulletin $days
 record_during stations
 
 # A report that's too long to hold back still has each of its rows once.

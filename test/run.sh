@@ -29,6 +29,23 @@ END
 echo 'Satara,1,53.5,at_least,5,0,1,0' | expect_rows rain monsoon totals $days
 echo 'Karad,2026-07-04,2026-07-04,1,never_reported' | expect_rows rain monsoon requests $days
 
+printf 'station,district\nWai,Satara\n' | rain monsoon register
+rain monsoon record <<END
+station,date,mm
+Wai,2026-07-01,20.5
+Wai,2026-07-03,0
+Karad,2025-07-01,25
+Karad,2025-07-02,4
+Karad,2025-07-03,2
+END
+
+expect_rows rain monsoon bulletin --from 2026-07-01 --to 2026-07-04 --by day --normal 2025-2025 <<END
+Satara,2,2026-07-01,2026-07-01,1,2,31.0,exact,25.0,24,excess
+Satara,2,2026-07-02,2026-07-02,1,1,0.0,estimate,4.0,-100,large_deficient
+Satara,2,2026-07-03,2026-07-03,1,2,0.0,exact,2.0,-100,no_rain
+Satara,2,2026-07-04,2026-07-04,0,0,,incomplete,,,no_record
+END
+
 # The cells of 10,000 silent stations lie between the two that have reported, and take no room.
 { echo station,district; seq -f 'gauge%g,Pune' 10001; } | rain monsoon register
 printf 'station,date,mm\ngauge10001,2026-07-01,0\n' | rain monsoon record
