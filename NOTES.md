@@ -1,8 +1,9 @@
 # Notes
 
 ## Open questions
-- Does a fallback that's only behind the normal keep a bulletin's row from saying `no_rain`? It's
-  taken not to, since that verdict is about the row's own days. The row is still `provisional`.
+- May a bulletin's row say `no_rain` if a gauge had a trace? It's taken not to. A trace counts as
+  0.0 mm, but it says that rain fell, so it isn't the true zero that rule 9 asks for. The row gets the
+  category of any other depth that rounds to 0.0, which is `large_deficient` or `no_normal`.
 
 ## Rules that must always hold
 1. A hole or a damaged cell never counts as a dry day, and a true zero always does.
@@ -21,15 +22,20 @@
    and `exact` only if none of its readings is missing and it rests on no fallback.
 10. However a bulletin's period is cut, a district's rows have each day once, and their depths add up
     to the whole period's.
+11. An accepted trace stays a trace until it's corrected, through a crash, a repair or the loss of one
+    copy.
+12. A trace adds nothing to any sum of rain, and is never taken for a missing day.
 
 ## Other rules
-- A reading is 0 to 6553.5 mm, in tenths. A blank, a trace mark or a code such as -99.9 is refused.
+- A reading is a trace, or 0 to 6553.5 mm in tenths. A blank or a code such as -99.9 is refused.
 - Any date from the year 0 to 9999 is accepted, even one in the future.
-- A dry day is one measured at 0.0 mm, unless `--dry-below` says otherwise.
+- A dry day is one measured at 0.0 mm or a trace, unless `--dry-below` says otherwise.
 - A stretch of missing days with no dry reading in it is no spell.
 - A district's total is the sum over its gauges.
 - A fallback doesn't make a bulletin's row `provisional` if it's on a day that isn't covered, or behind
   a normal that isn't printed. Holes in the base years don't make a row an `estimate`.
+- A fallback that's only behind the normal makes a row `provisional`, and leaves its category as it
+  would be, even `no_rain`.
 - A normal comes from the stations that are in the district now. Its base years may include the
   bulletin's own, and their readings of February 29 aren't used.
 - Stations have no opening or closing dates, so each owes a reading for every day that's asked about.
