@@ -3,11 +3,11 @@
 import csv
 import io
 import time { Date, Year }
-import ./cell { Rainfall }
 import ./layout { CellIndex, StationNumber }
 import ./listing
 import ./pair { Day }
 import ./period { Period }
+import ./rainfall { Rainfall }
 import ./revisions
 import ./stations { Register, Station }
 import ./stored { Stored }

@@ -2,11 +2,11 @@
 import cli
 import time { Date }
 import ./archive { Archive }
-import ./cell { Millimeters }
 import ./layout { StationNumber }
 import ./normals { BaseYears, Normal }
 import ./pair { Day }
 import ./period { Period, Step }
+import ./rainfall { Millimeters }
 import ./rounding { rounded }
 import ./stations { Station }
 import ./tally { Tally }

@@ -8,14 +8,10 @@
 //
 // Numbers are little-endian.
 import crc
+import ./rainfall { Millimeters, Rainfall }
 
 pub const size = 16
 const marker: u64 = 0x52
-
-pub type Millimeters = Decimal(1)
-
-// One day's rain at one gauge. The limit is what a cell has room for, over three times the record.
-pub type Rainfall = Millimeters where 0 <= it <= 6553.5
 
 // Identifies a station and a day. A cell that ends up at another address fails its check.
 pub type Address = distinct u64

@@ -1,9 +1,9 @@
 // A date's normal is the mean of a district's depths on that month and day of the base years.
 import time { Date, Year }
 import ./archive { Archive }
-import ./cell { Millimeters }
 import ./layout { StationNumber }
 import ./period { Period, position_of }
+import ./rainfall { Millimeters }
 import ./rounding { rounded }
 import ./stations { Station }
 import ./tally { Tally }

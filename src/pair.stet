@@ -1,6 +1,7 @@
 // Each station has a pair of cells for each day. At rest the two are equal. A change reaches the
 // disk in the first before the second is touched, so at most one of them can be torn.
-import ./cell { Address, Cell, Rainfall, Reading }
+import ./cell { Address, Cell, Reading }
+import ./rainfall { Rainfall }
 
 // What the archive knows about one day at one station.
 pub type Day = measured(Reading) | never_reported | damaged

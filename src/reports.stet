@@ -5,10 +5,10 @@ import format
 import time { Date }
 import ./archive { Archive }
 import ./bulletin { DistrictDay }
-import ./cell { Millimeters }
 import ./layout { StationNumber }
 import ./pair { Day }
 import ./period { Period }
+import ./rainfall { Millimeters }
 import ./requests
 import ./spells { Spell, Threshold }
 import ./stations { Filter, Register, Station }

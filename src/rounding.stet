@@ -1,5 +1,5 @@
 // The two divisions that a bulletin makes. Both round halves away from zero.
-import ./cell { Millimeters }
+import ./rainfall { Millimeters }
 
 pub fn mean(total: Millimeters, count: Int) -> Millimeters {
   require count > 0

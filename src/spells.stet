@@ -1,6 +1,6 @@
 // Finds one station's dry spells, and how long each could be, given the days that are missing.
-import ./cell { Millimeters }
 import ./pair { Day }
+import ./rainfall { Millimeters }
 import ./tally
 
 // A day with less rain than this is dry.

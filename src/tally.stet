@@ -1,6 +1,6 @@
 // Adds up rain, and counts the days behind the sum.
-import ./cell { Millimeters }
 import ./pair { Day }
+import ./rainfall { Millimeters }
 import ./rounding { rounded }
 
 pub data Tally {

@@ -1,9 +1,10 @@
 // Reads and writes one year's two sparse files. Callers hold the archive's lock.
 import io
 import time { Year }
-import ./cell { Rainfall }
+import ./cell
 import ./layout { CellIndex, address_of, block_size, cells_per_block }
 import ./pair { Day, Pair }
+import ./rainfall { Rainfall }
 import ./stored { Stored }
 
 pub data YearFiles { folder: Path, year: Year }
