@@ -7,7 +7,7 @@ import ./layout { CellIndex, StationNumber }
 import ./listing
 import ./pair { Day }
 import ./period { Period }
-import ./rainfall { Rainfall }
+import ./rainfall { Amount, Rainfall }
 import ./revisions
 import ./stations { Register, Station }
 import ./stored { Stored }
@@ -143,10 +143,11 @@ pub fn record(folder: Path, reports: [GaugeReport]) -> Receipt {
   _lock = io.lock("{folder}/")
   register = load_register(folder)
   numbers = Map.of(register.all(), ((number, station)) => (station.name, number))
-  var by_year = Map<Year, Map<CellIndex, Rainfall>>()
+  var by_year = Map<Year, Map<CellIndex, Amount>>()
   for report in reports {
     number = numbers.get(report.station) else fail stations.Unknown.station(report.station)
-    by_year.get_or_insert(report.date.year, Map())[layout.index_of(number, report.date)] = report.mm
+    by_year.get_or_insert(report.date.year, Map())[layout.index_of(number, report.date)] =
+      :mm(report.mm)
   }
 
   if not is_saved_twice(folder) {

@@ -230,7 +230,7 @@ pub proof fn verdicts_are_honest(
   claim if row.category is :no_rain {
     every readings in gauges {
       every day in readings {
-        day is :measured(reading) and reading.rain == 0 and not reading.is_fallback
+        day is :measured(reading) and reading.amount.rain() == 0 and not reading.is_fallback
       }
     }
   }

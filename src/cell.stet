@@ -1,23 +1,25 @@
 // A cell is 16 bytes that hold one copy of a reading, and can tell whether they still do.
 //
-//   bytes 0-1    rainfall, in tenths of a millimeter
+//   bytes 0-1    rainfall, in tenths of a millimeter, which is 0 for a trace
 //   bytes 2-5    revision
-//   byte  6      1 if the reading is a fallback, and otherwise 0
+//   byte  6      flags: 1 if the reading is a fallback, plus 2 if it's a trace
 //   byte  7      'R', so that a reading of 0.0 mm is never all zeros
 //   bytes 8-15   CRC-64 of bytes 0-7, seeded with the cell's address
 //
 // Numbers are little-endian.
 import crc
-import ./rainfall { Millimeters, Rainfall }
+import ./rainfall { Amount, Millimeters }
 
 pub const size = 16
 const marker: u64 = 0x52
+const fallback_flag: u8 = 1
+const trace_flag: u8 = 2
 
 // Identifies a station and a day. A cell that ends up at another address fails its check.
 pub type Address = distinct u64
 
 pub data Reading {
-  rain: Rainfall,
+  amount: Amount,
   revision: u32,              // A later report has a higher one.
   is_fallback: Bool = false,  // A later correction may have been lost.
 }
@@ -36,18 +38,22 @@ pub const tombstone = Cell { body: u64.max_value(), checksum: u64.max_value() }
 fn checksum_of(body: u64, address: Address) -> u64 { crc.crc64(u64(address), body.le_bytes()) }
 
 fn pack(reading: Reading) -> u64 {
-  flags: u64 = if reading.is_fallback { 1 } else { 0 }
-  u64(reading.rain.units) | (u64(reading.revision) << 16) | (flags << 48) | (marker << 56)
+  var flags: u64 = 0
+  if reading.is_fallback { flags |= fallback_flag }
+  if reading.amount is :trace { flags |= trace_flag }
+  u64(reading.amount.rain().units) | (u64(reading.revision) << 16) | (flags << 48) | (marker << 56)
 }
 
 fn unpack(body: u64) -> Reading? {
-  flags = u8.wrap(body >> 48)
-  if (body >> 56) != marker or flags > 1 { return none }
+  (tenths, flags) = (u16.wrap(body), u8.wrap(body >> 48))
+  if (body >> 56) != marker or flags > (fallback_flag | trace_flag) { return none }
+  is_trace = (flags & trace_flag) != 0
+  if is_trace and tenths != 0 { return none }
 
   Reading {
-    rain: Millimeters.units(u16.wrap(body)),
+    amount: if is_trace { :trace } else { :mm(Millimeters.units(tenths)) },
     revision: u32.wrap(body >> 16),
-    is_fallback: flags == 1,
+    is_fallback: (flags & fallback_flag) != 0,
   }
 }
 

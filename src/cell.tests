@@ -11,14 +11,25 @@ test "a reading reads back" (reading: Reading, address: Address) {
 }
 
 test "a true zero, a hole and a tombstone are told apart" (address: Address) {
-  expect encode(Reading { rain: 0, revision: 0 }, address).decode(address) is :intact(_)
+  expect encode(Reading { amount: :mm(0), revision: 0 }, address).decode(address) is :intact(_)
   expect load([u8(0); size], 0).decode(address) == :blank
   expect tombstone.decode(address) == :broken
 }
 
 test "the layout on disk doesn't change" {
-  cell = encode(Reading { rain: 25.8, revision: 3, is_fallback: true }, 7)
+  cell = encode(Reading { amount: :mm(25.8), revision: 3, is_fallback: true }, 7)
   expect codec.hex(cell.bytes()) == "020103000000015292a9ab29ad59bd1a"
+}
+
+test "a trace is a zero with a flag" {
+  (is_fallback, body) = each((false, "0000030000000252"), (true, "0000030000000352"))
+  cell = encode(Reading { amount: :trace, revision: 3, is_fallback }, 7)
+  expect codec.hex(cell.bytes()[..8]) == body
+}
+
+test "a trace with rain in it, or an unknown flag, is broken even if its checksum is right" {
+  body: u64 = each(0x5202_0000_0003_0001, 0x5204_0000_0003_0000)
+  expect Cell { body, checksum: checksum_of(body, 7) }.decode(7) == :broken
 }
 
 test "any flipped bit is noticed" (reading: Reading, address: Address) {

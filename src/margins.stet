@@ -69,7 +69,7 @@ pub fn Margin.extend(edit self, days: [Day], side: Side, gap: Size, dry_below: T
     :measured(reading) = day else continue
 
     @size = gap + step + 1
-    @ends_wet = reading.rain >= dry_below
+    @ends_wet = reading.amount.rain() >= dry_below
     if reading.is_fallback { @fallbacks += 1 }
     if not @ends_wet and @dry == gap + step { @dry += 1 }
   }

@@ -1,16 +1,16 @@
 // Each station has a pair of cells for each day. At rest the two are equal. A change reaches the
 // disk in the first before the second is touched, so at most one of them can be torn.
 import ./cell { Address, Cell, Reading }
-import ./rainfall { Rainfall }
+import ./rainfall { Amount }
 
 // What the archive knows about one day at one station.
 pub type Day = measured(Reading) | never_reported | damaged
 
-pub fn Day.rain(self) -> Rainfall? {
+pub fn Day.amount(self) -> Amount? {
   claim (result is none) == (self is :never_reported | :damaged)
-  claim if self is :measured(reading) { result == reading.rain }
+  claim if self is :measured(reading) { result == reading.amount }
 
-  if self is :measured(reading) { reading.rain } else { none }
+  if self is :measured(reading) { reading.amount } else { none }
 }
 
 // How a day is shown. A fallback is a measured day too.
@@ -33,12 +33,12 @@ pub data Pair { first: Cell, second: Cell }
 pub fn Pair.classify(self, address: Address) -> Day {
   claim never panics
 
-  // A day is measured exactly if a copy passes its check, and its rain is that copy's.
+  // A day is measured exactly if a copy passes its check, and its amount is that copy's.
   claim (result is :measured(_))
     == (@first.decode(address) is :intact(_) or @second.decode(address) is :intact(_))
   claim if result is :measured(reading) {
-    (@first.decode(address) is :intact(first) and first.rain == reading.rain)
-      or (@second.decode(address) is :intact(second) and second.rain == reading.rain)
+    (@first.decode(address) is :intact(first) and first.amount == reading.amount)
+      or (@second.decode(address) is :intact(second) and second.amount == reading.amount)
   }
 
   claim (result is :never_reported) == (@first == cell.zeros and @second == cell.zeros)
@@ -51,7 +51,7 @@ pub fn Pair.classify(self, address: Address) -> Day {
   // Of two intact copies that differ, the later revision counts. A tie leaves the day in doubt.
   claim if @first.decode(address) is :intact(first) and @second.decode(address) is :intact(second) {
     (if first.revision > second.revision { result == :measured(first) })
-      and (if first.revision < second.revision { result.rain() == second.rain })
+      and (if first.revision < second.revision { result.amount() == second.amount })
       and (if first.revision == second.revision and first != second {
         result.status() is :fallback
       })
@@ -91,37 +91,39 @@ pub OutOfRevisions is Shown {
   fn text(self) -> LogLine { "the archive has had as many revisions as a cell can count" }
 }
 
-// Returns the day after a gauge has reported this rain, in the run that has this revision. A
+// Returns the day after a gauge has reported this amount, in the run that has this revision. A
 // repeated amount gets that revision too, since a backup may have another amount from in between.
-pub fn Day.after_report(self, rain: Rainfall, revision: u32) -> Day {
+pub fn Day.after_report(self, amount: Amount, revision: u32) -> Day {
   claim if succeeds {
-    result is :measured(reading) and reading.rain == rain and not reading.is_fallback
+    result is :measured(reading) and reading.amount == amount and not reading.is_fallback
   } else {
     self is :measured(reading) and reading.revision == u32.max_value()
   }
 
-  :measured(earlier) = self else return :measured(Reading { rain, revision })
+  :measured(earlier) = self else return :measured(Reading { amount, revision })
 
   // The run's revision is only behind the cell's if the count was lost and the clock went back.
   next = earlier.revision.checked_add(1) else fail OutOfRevisions {}
-  :measured(Reading { rain, revision: max(revision, next) })
+  :measured(Reading { amount, revision: max(revision, next) })
 }
 
 // A cell from an earlier run, put back on either side, doesn't undo a report. That holds whatever
 // the day was when the report came, even damaged, wiped or already at that amount.
 pub proof fn stale_copy_undoes_nothing(
   day: Day,
-  rain: Rainfall,
+  amount: Amount,
   revision: u32,
   reported: Day,
   stale: Cell,
   address: Address,
 ) {
-  require (day.after_report(rain, revision) == reported) catch _ { false }
+  require (day.after_report(amount, revision) == reported) catch _ { false }
   require if stale.decode(address) is :intact(reading) { reading.revision < revision }
 
-  claim Pair { first: stale, second: reported.to_cell(address) }.classify(address).rain() == rain
-  claim Pair { first: reported.to_cell(address), second: stale }.classify(address).rain() == rain
+  claim Pair { first: stale, second: reported.to_cell(address) }.classify(address).amount()
+    == amount
+  claim Pair { first: reported.to_cell(address), second: stale }.classify(address).amount()
+    == amount
 }
 
 // Nor does such a cell take a damaged day or a fallback off the list to request again.
@@ -139,19 +141,20 @@ pub proof fn stale_copy_settles_no_doubt(day: Day, stale: Cell, address: Address
 // These are the states that a report takes a pair through. `torn` is any bytes that fail the check.
 pub proof fn interrupted_report_leaves_old_or_new(
   day: Day,
-  rain: Rainfall,
+  amount: Amount,
   revision: u32,
   reported: Day,
   torn: Cell,
   address: Address,
 ) {
-  require (day.after_report(rain, revision) == reported) catch _ { false }
+  require (day.after_report(amount, revision) == reported) catch _ { false }
   require torn.decode(address) is not :intact(_)
 
-  claim Pair { first: torn, second: day.to_cell(address) }.classify(address).rain() == day.rain()
+  claim Pair { first: torn, second: day.to_cell(address) }.classify(address).amount()
+    == day.amount()
   claim every second in [day.to_cell(address), torn] {
     left = Pair { first: reported.to_cell(address), second }.classify(address)
-    if second == cell.tombstone { left.rain() == rain } else { left == reported }
+    if second == cell.tombstone { left.amount() == amount } else { left == reported }
   }
 }
 

@@ -1,6 +1,6 @@
 const address: Address = 7
-const earlier = Reading { rain: 0, revision: 1 }
-const later = Reading { rain: 12.5, revision: 2 }
+const earlier = Reading { amount: :mm(0), revision: 1 }
+const later = Reading { amount: :mm(12.5), revision: 2 }
 const garbage = Cell { body: 123, checksum: 456 }
 
 fn classify(first: Cell, second: Cell) -> Day { Pair { first, second }.classify(address) }
@@ -34,19 +34,20 @@ test "a stale copy doesn't hide that a correction may have been lost" {
 }
 
 test "a report fills a gap, corrects a reading or confirms a fallback" {
-  expect each(Day.never_reported, Day.damaged).after_report(0, 1) == :measured(earlier)
-  expect Day.measured(earlier).after_report(0, 1) == :measured(Reading { rain: 0, revision: 2 })
-  expect Day.measured(earlier).after_report(12.5, 1) == :measured(later)
-  expect Day.measured(Reading { ..earlier, is_fallback: true }).after_report(0, 1)
-    == :measured(Reading { rain: 0, revision: 2 })
+  expect each(Day.never_reported, Day.damaged).after_report(:mm(0), 1) == :measured(earlier)
+  expect Day.measured(earlier).after_report(:mm(0), 1)
+    == :measured(Reading { amount: :mm(0), revision: 2 })
+  expect Day.measured(earlier).after_report(:mm(12.5), 1) == :measured(later)
+  expect Day.measured(Reading { ..earlier, is_fallback: true }).after_report(:mm(0), 1)
+    == :measured(Reading { amount: :mm(0), revision: 2 })
 }
 
 test "a report has its run's revision" {
   day = each(Day.never_reported, Day.damaged, Day.measured(earlier))
-  expect day.after_report(40, 9) == :measured(Reading { rain: 40, revision: 9 })
+  expect day.after_report(:mm(40), 9) == :measured(Reading { amount: :mm(40), revision: 9 })
 }
 
 test "a revision doesn't wrap around" {
-  last = Reading { rain: 0, revision: u32.max_value() }
-  expect Day.measured(last).after_report(1, 1) fails OutOfRevisions {}
+  last = Reading { amount: :mm(0), revision: u32.max_value() }
+  expect Day.measured(last).after_report(:mm(1), 1) fails OutOfRevisions {}
 }

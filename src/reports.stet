@@ -42,7 +42,7 @@ pub fn print_days(source: Archive, filter: Filter, span: Period, edit output: Ou
       and were_read(days, row.station, source, filter, span)
       and days.get(span.offset_of(row.date)) is some(day)
       and row.status == day.status()
-      and row.mm == day.rain()
+      and row.mm == day.amount()?.rain()
   }
 
   chosen = source.register.select(filter)
@@ -53,7 +53,7 @@ pub fn print_days(source: Archive, filter: Filter, span: Period, edit output: Ou
           station: station.name,
           date: span.date_at(offset),
           status: day.status(),
-          mm: day.rain(),
+          mm: day.amount()?.rain(),
         })
       }
     }

@@ -22,8 +22,8 @@ pub fn Spell.longest(self) -> Int { @latest_end - @earliest_start }
 type Weather = dry | wet | unknown
 
 fn weather_of(day: Day, dry_below: Threshold) -> Weather {
-  rain = day.rain() else return :unknown
-  if rain < dry_below { :dry } else { :wet }
+  amount = day.amount() else return :unknown
+  if amount.rain() < dry_below { :dry } else { :wet }
 }
 
 pub fn find(days: [Day], dry_below: Threshold) -> List<Spell> {
@@ -36,13 +36,13 @@ pub fn find(days: [Day], dry_below: Threshold) -> List<Spell> {
 
   claim every at in 1..result.size { result[at - 1].end <= result[at].start }
 
-  // A hole or a damaged cell never counts as a dry day, and a true zero always does.
+  // A hole or a damaged cell never counts as a dry day, and a true zero or a trace always does.
   claim every at in 0..days.size {
     if days[at] is :never_reported | :damaged { not covers(result, at) }
   }
 
   claim every at in 0..days.size {
-    if days[at] is :measured(reading) and reading.rain == 0 { covers(result, at) }
+    if days[at] is :measured(reading) and reading.amount is :trace | :mm(0) { covers(result, at) }
   }
 
   var found = List<Spell>(), next: Size = 0, earliest_start: Size = 0, latest_end: Size = 0
@@ -110,11 +110,11 @@ fn skip_to_wet_day(days: [Day], from: Size, dry_below: Threshold) -> Size {
 }
 
 pub spec fn is_dry(day: Day, dry_below: Threshold) -> Bool {
-  day is :measured(reading) and reading.rain < dry_below
+  day is :measured(reading) and reading.amount.rain() < dry_below
 }
 
 pub spec fn is_wet(day: Day, dry_below: Threshold) -> Bool {
-  day is :measured(reading) and reading.rain >= dry_below
+  day is :measured(reading) and reading.amount.rain() >= dry_below
 }
 
 pub spec fn covers(found: [Spell], at: Int) -> Bool {
@@ -152,7 +152,7 @@ pub proof fn no_fallback_goes_uncounted(spell: Spell, days: [Day], dry_below: Th
 // `was_dry` is one way that the weather could really have gone: it agrees with every measured day.
 spec fn is_possible(was_dry: [Bool], days: [Day], dry_below: Threshold) -> Bool {
   was_dry.size == days.size and every at in 0..days.size {
-    if days[at] is :measured(reading) { was_dry[at] == (reading.rain < dry_below) }
+    if days[at] is :measured(reading) { was_dry[at] == (reading.amount.rain() < dry_below) }
   }
 }
 

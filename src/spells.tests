@@ -1,11 +1,12 @@
 import ./cell { Reading }
 
-// A digit is that many millimeters, `.` was never reported and `x` is damaged.
+// A digit is that many millimeters, `T` is a trace, `.` was never reported and `x` is damaged.
 fn days_of(sketch: Str) -> List<Day> {
   sketch.bytes.map(symbol => match symbol {
     '.' => Day.never_reported
     'x' => Day.damaged
-    else => Day.measured(Reading { rain: Millimeters(symbol - '0'), revision: 1 })
+    'T' => Day.measured(Reading { amount: :trace, revision: 1 })
+    else => Day.measured(Reading { amount: :mm(Millimeters(symbol - '0')), revision: 1 })
   })
 }
 
@@ -23,3 +24,7 @@ test "missing days may lengthen a spell, or join it to the next" {
 }
 
 test "rain at the threshold is wet" { expect lengths("01210", dry_below: 2) == [(2, 2), (2, 2)] }
+
+test "a trace is a dry day, whatever the threshold" {
+  expect lengths("5T0T5T.5", dry_below: each(0.1, 5)) == [(3, 3), (1, 2)]
+}

@@ -47,7 +47,7 @@ pub fn Tally.add(edit self, days: [Day]) {
   claim @damaged == old @damaged + days.count(day => day is :damaged)
 
   for day in days {
-    if day.rain() is some(rain) { @rain += rain }
+    if day.amount() is some(amount) { @rain += amount.rain() }
     match day.status() {
       :measured => @measured += 1
       :fallback => @fallback += 1
@@ -72,8 +72,9 @@ pub spec fn Tally.is_one_more(self, before: Tally, day: Day) -> Bool {
     and @damaged == before.damaged + Int(day is :damaged)
 }
 
+// A trace has none.
 pub spec fn measured_tenths(day: Day) -> Int {
-  if day is :measured(reading) { reading.rain.units } else { 0 }
+  if day is :measured(reading) and reading.amount is :mm(rain) { rain.units } else { 0 }
 }
 
 pub spec fn is_certain(day: Day) -> Bool { day is :measured(reading) and not reading.is_fallback }

@@ -4,7 +4,7 @@ import time { Year }
 import ./cell
 import ./layout { CellIndex, address_of, block_size, cells_per_block }
 import ./pair { Day, Pair }
-import ./rainfall { Rainfall }
+import ./rainfall { Amount }
 import ./stored { Stored }
 
 pub data YearFiles { folder: Path, year: Year }
@@ -159,8 +159,8 @@ fn Reader.is_block_at_rest(self, number: Size) -> Bool {
 // How many reports filled a gap, replaced a different reading, and repeated the one on record.
 pub data Receipt { new: Int = 0, corrected: Int = 0, confirmed: Int = 0 }
 
-fn Receipt.count(edit self, day: Day, reported: Rainfall) {
-  match day.rain() {
+fn Receipt.count(edit self, day: Day, reported: Amount) {
+  match day.amount() {
     none => @new += 1
     some(earlier) if earlier != reported => @corrected += 1
     some(_) => @confirmed += 1
@@ -187,7 +187,7 @@ fn encode_block(year: Year, number: Size, days: [Day]) -> Block {
 // Stores the reports in place. When this returns, both copies of each are on the disk.
 pub fn YearFiles.record(
   self,
-  reports: Map<CellIndex, Rainfall>,
+  reports: Map<CellIndex, Amount>,
   revision: u32,
   edit receipt: Receipt,
 ) {
@@ -240,7 +240,7 @@ pub fn YearFiles.record(
   @end_change()
 }
 
-type Report = MapEntry<CellIndex, Rainfall>
+type Report = MapEntry<CellIndex, Amount>
 
 // The report's own cell is in this block, and has its amount at this revision or a later one.
 spec fn Block.has(self, report: Report, year: Year, revision: u32) -> Bool {
@@ -258,7 +258,7 @@ spec fn Block.keeps(self, at: Int, contents: Stored, year: Year) -> Bool {
 
 spec fn is_from(day: Day, report: Report, revision: u32) -> Bool {
   day is :measured(reading)
-    and reading.rain == report.value
+    and reading.amount == report.value
     and reading.revision >= revision
     and not reading.is_fallback
 }
