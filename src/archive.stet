@@ -7,7 +7,7 @@ import ./layout { CellIndex, StationNumber }
 import ./listing
 import ./pair { Day }
 import ./period { Period }
-import ./rainfall { Amount, Rainfall }
+import ./rainfall { Amount }
 import ./revisions
 import ./stations { Register, Station }
 import ./stored { Stored }
@@ -118,7 +118,7 @@ pub fn register_stations(folder: Path, list: [listing.Entry]) -> List<stations.C
   changes
 }
 
-pub data GaugeReport { station: stations.Name, date: Date, mm: Rainfall }
+pub data GaugeReport { station: stations.Name, date: Date, mm: Amount }
 
 pub GaugeReport is csv.Csv
 
@@ -146,8 +146,7 @@ pub fn record(folder: Path, reports: [GaugeReport]) -> Receipt {
   var by_year = Map<Year, Map<CellIndex, Amount>>()
   for report in reports {
     number = numbers.get(report.station) else fail stations.Unknown.station(report.station)
-    by_year.get_or_insert(report.date.year, Map())[layout.index_of(number, report.date)] =
-      :mm(report.mm)
+    by_year.get_or_insert(report.date.year, Map())[layout.index_of(number, report.date)] = report.mm
   }
 
   if not is_saved_twice(folder) {

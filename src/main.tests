@@ -195,7 +195,7 @@ test "the first and last dates and the largest reading fit" with scenarios {
 
 test "one bad reading stops them all" with scenarios {
   with_archive(() => {
-    for mm in ["", "-99.9", "-0.1", "6553.6", "0.04", "T", "NaN", "1e-9", "0,5", "\"0"] {
+    for mm in ["", "-99.9", "-0.1", "6553.6", "0.04", "T0", "NaN", "1e-9", "0,5", "\"0"] {
       message = refusal("record", readings(["Karad,2026-01-01,1", "Karad,2026-01-02,{mm}"]))
       expect message.starts_with("line 3: ")
     }
@@ -207,6 +207,86 @@ test "one bad reading stops them all" with scenarios {
       == "line 2: no newline at the end, so it may have been cut short"
     expect rows_of("show --station Karad --from 2026-01-01 --to 2026-01-01")
       == ["Karad,2026-01-01,never_reported,"]
+  })
+}
+
+test "a trace is taken however it's spelled, and shown as T" with scenarios {
+  with_archive(() => {
+    _ = rain("record", readings(["Karad,2026-01-01,T"]))
+    for mark in ["T", "t", "Tr", "tR", "trace", "TRACE", "tRaCe", "  T", "Tr\t", "\" trace \""] {
+      expect rain("record", readings(["Karad,2026-01-01,{mark}"]))
+        == "0 new, 0 corrected, 1 confirmed\n"
+      expect rows_of("show --station Karad --from 2026-01-01 --to 2026-01-01")
+        == ["Karad,2026-01-01,measured,T"]
+    }
+  })
+}
+
+test "what's neither a trace nor a reading is refused, with the reason" with scenarios {
+  not_a_number = "must be a number with at most 1 decimal places"
+  with_archive(() => {
+    for mm in ["T0", "0T", "-T", "T.", "TT", "T r", "Tra", "traces", "T\u{a0}", "1e1", "1.5E+1"] {
+      expect refusal("record", readings(["Karad,2026-01-01,{mm}"])) == "line 2: mm: {not_a_number}"
+    }
+
+    expect refusal("record", readings(["Karad,2026-01-01, "]))
+      == "line 2: mm: is empty, but {not_a_number}"
+    expect refusal("record", readings(["Karad,2026-01-01,-99.9"]))
+      == "line 2: mm: must be 0 to 6553.5"
+    expect refusal("spells --from 2026-01-01 --to 2026-01-01 --dry-below T")
+      .starts_with("--dry-below has to be a number")
+  })
+}
+
+test "a trace is corrected like any reading, and counts as 0.0 in the reports" with scenarios {
+  scenarios.run(main, autostart: false, () => {
+    _ = rain("register", "station,district\nKarad,Satara\nWai,Satara\n")
+    sheet = [
+      "Karad,2026-07-01,12",
+      "Karad,2026-07-02,T",
+      "Karad,2026-07-03,0",
+      "Karad,2026-07-04,7.5",
+      "Wai,2026-07-01,tr",
+      "Wai,2026-07-02,0.5",
+      "Wai,2026-07-03, Trace ",
+      "Wai,2026-07-04,t",
+      "Karad,2025-07-01,5",
+      "Karad,2025-07-02,TR",
+    ]
+    expect rain("record", readings(sheet)) == "10 new, 0 corrected, 0 confirmed\n"
+    late = ["Karad,2026-07-03,Tr", "Wai,2026-07-01,TRACE", "Wai,2026-07-03,3.1", "Wai,2026-07-04,0"]
+    expect rain("record", readings(late)) == "0 new, 3 corrected, 1 confirmed\n"
+    expect refusal("record", readings(["Karad,2026-07-05,T", "Wai,2026-07-05,T0"]))
+      .starts_with("line 3: ")
+    expect rain("show --from 2026-07-01 --to 2026-07-05") == """
+      station,date,status,mm
+      Karad,2026-07-01,measured,12.0
+      Karad,2026-07-02,measured,T
+      Karad,2026-07-03,measured,T
+      Karad,2026-07-04,measured,7.5
+      Karad,2026-07-05,never_reported,
+      Wai,2026-07-01,measured,T
+      Wai,2026-07-02,measured,0.5
+      Wai,2026-07-03,measured,3.1
+      Wai,2026-07-04,measured,0.0
+      Wai,2026-07-05,never_reported,
+
+      """
+
+    days = "--from 2026-07-01 --to 2026-07-04"
+    expect rows_of("spells {days}") == [
+      "Karad,2026-07-02,2026-07-03,2,2,2026-07-02,2026-07-03,no,0",
+      "Wai,2026-07-01,2026-07-01,1,1,2026-07-01,2026-07-01,before,0",
+      "Wai,2026-07-04,2026-07-04,1,1,2026-07-04,2026-07-04,after,0",
+    ]
+    expect rows_of("totals {days}") == ["Satara,2,23.1,exact,8,0,0,0"]
+    expect rows_of("requests {days}") == []
+    expect rows_of("bulletin {days} --by day --normal 2025-2025") == [
+      "Satara,2,2026-07-01,2026-07-01,1,2,6.0,exact,5.0,20,excess",
+      "Satara,2,2026-07-02,2026-07-02,1,2,0.3,exact,0.0,,no_normal",
+      "Satara,2,2026-07-03,2026-07-03,1,2,1.6,exact,,,no_normal",
+      "Satara,2,2026-07-04,2026-07-04,1,2,3.8,exact,,,no_normal",
+    ]
   })
 }
 

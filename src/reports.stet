@@ -8,7 +8,7 @@ import ./bulletin { DistrictDay }
 import ./layout { StationNumber }
 import ./pair { Day }
 import ./period { Period }
-import ./rainfall { Millimeters }
+import ./rainfall { Amount, Millimeters }
 import ./requests
 import ./spells { Spell, Threshold }
 import ./stations { Filter, Register, Station }
@@ -34,7 +34,7 @@ spec fn were_read(days: [Day], name: Str, source: Archive, filter: Filter, span:
     and is_asked_for(number, name, source, filter)
 }
 
-data DayRow is csv.Csv { station: Text, date: Date, status: pair.Status, mm: Millimeters? }
+data DayRow is csv.Csv { station: Text, date: Date, status: pair.Status, mm: Amount? }
 
 pub fn print_days(source: Archive, filter: Filter, span: Period, edit output: Output) {
   claim before csv.Writer.write_record<DayRow>(_, row) {
@@ -42,7 +42,7 @@ pub fn print_days(source: Archive, filter: Filter, span: Period, edit output: Ou
       and were_read(days, row.station, source, filter, span)
       and days.get(span.offset_of(row.date)) is some(day)
       and row.status == day.status()
-      and row.mm == day.amount()?.rain()
+      and row.mm == day.amount()
   }
 
   chosen = source.register.select(filter)
@@ -53,7 +53,7 @@ pub fn print_days(source: Archive, filter: Filter, span: Period, edit output: Ou
           station: station.name,
           date: span.date_at(offset),
           status: day.status(),
-          mm: day.amount()?.rain(),
+          mm: day.amount(),
         })
       }
     }
