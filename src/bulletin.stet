@@ -68,7 +68,10 @@ fn DistrictDay.is_covered(self, min_cover: Percent) -> Bool {
   readings > 0 and 100 * readings >= min_cover * (readings + @tally.missing())
 }
 
-fn DistrictDay.is_true_zero(self) -> Bool { @tally.certainty() is :exact and @tally.rain == 0 }
+// A trace counts as 0.0 in a depth, but it says that rain fell.
+fn DistrictDay.is_true_zero(self) -> Bool {
+  @tally.certainty() is :exact and @tally.rain == 0 and not @tally.has_trace
+}
 
 pub type Certainty = provisional | incomplete | estimate | exact
 
@@ -195,7 +198,10 @@ spec fn Summary.has_verdicts_on(self, days: [DistrictDay], min_cover: Percent) -
   }
 
   is_whole = every day in days { day.tally.never_reported + day.tally.damaged == 0 }
-  is_dry = is_whole and every day in days { day.tally.fallback == 0 and day.tally.rain == 0 }
+  is_dry = is_whole and every day in days {
+    day.tally.fallback == 0 and day.tally.rain == 0 and not day.tally.has_trace
+  }
+
   has_record = 100 * @covered >= 80 * days.size
   (depth, normal) = (tenths(@depth_mm), tenths(@normal_mm))
 
@@ -230,7 +236,7 @@ pub proof fn verdicts_are_honest(
   claim if row.category is :no_rain {
     every readings in gauges {
       every day in readings {
-        day is :measured(reading) and reading.amount.rain() == 0 and not reading.is_fallback
+        day is :measured(reading) and reading.amount == :mm(0) and not reading.is_fallback
       }
     }
   }

@@ -1089,6 +1089,25 @@ test "a bulletin says no_rain only while every gauge has a true zero" with scena
   })
 }
 
+test "a trace keeps its own rows from saying no_rain, but not a row whose normal it's in"
+    with scenarios {
+  with_archive(() => {
+    record_series("Lonavala", "2025-01-01", "T 4 T")
+    record_series("Lonavala", "2026-01-01", "T 0 0")
+    record_series("Baramati", "2026-01-01", "T T 0")
+    pune = "bulletin --from 2026-01-01 --to 2026-01-03 --district Pune --normal 2025-2025"
+    expect rows_of("{pune} --by day").map(row => cells_of(row, 4, 10)) == [
+      "1,2,0.0,exact,0.0,,no_normal",
+      "1,2,0.0,exact,4.0,-100,large_deficient",
+      "1,2,0.0,exact,0.0,,no_rain",
+    ]
+    expect cells_of(rows_of(pune)[0], 4, 10) == "3,6,0.0,exact,4.0,-100,large_deficient"
+
+    for station in ["Lonavala", "Baramati"] { record_series(station, "2026-01-01", "0 0") }
+    expect cells_of(rows_of(pune)[0], 4, 10) == "3,6,0.0,exact,4.0,-100,no_rain"
+  })
+}
+
 test "a bulletin names the option that has a bad value" with scenarios {
   with_archive(() => {
     for value in ["0", "101", "-5", "50.5", "50%", "half"] {
@@ -1190,7 +1209,7 @@ test "a category goes by the rounded departure" with scenarios {
 }
 
 // The bulletin's model works in tenths, on a map of the readings that can still be read.
-data Sent { tenths: Int, is_fallback: Bool }
+data Sent { tenths: Int, is_fallback: Bool, is_trace: Bool = false }
 type ModelArchive = Map<(Gauge, Date), Sent>
 
 fn nearest(numerator: Int, denominator: Int) -> Int {
@@ -1264,13 +1283,15 @@ fn model_bulletin_row(
 // Returns what can be read back. Most days have a plain reading, so that most dates have a normal.
 fn fill_at_random(edit rng: random.Rng, dates: [Date]) -> ModelArchive {
   (odds, wettest) = (4 << rng.below(5), rng.choice([0, 1, 9, 500]) else 0)
+  trace_odds = 2 << rng.below(6)
   var sent = ModelArchive(), input = "station,date,mm\n", to_garble = Map<Text, List<Int>>()
   for gauge in Gauge.all {
     for date in dates {
       (tenths, fate) = (rng.below(wettest + 1), rng.below(odds))
       status = ["never_reported", "damaged", "fallback"].get(fate) else "measured"
       if status == "never_reported" { continue }
-      input += "{gauge.station},{date},{in_mm(tenths)}\n"
+      is_trace = tenths == 0 and rng.below(trace_odds) == 0
+      input += "{gauge.station},{date},{if is_trace { "T" } else { in_mm(tenths) }}\n"
       offset = 16 * (366 * Int(gauge) + date.day_of_year() - 1)
       if status != "measured" {
         to_garble.get_or_insert("{date.year}.first", []).push(offset)
@@ -1279,7 +1300,7 @@ fn fill_at_random(edit rng: random.Rng, dates: [Date]) -> ModelArchive {
       if status == "damaged" {
         to_garble.get_or_insert("{date.year}.second", []).push(offset)
       } else {
-        sent[(gauge, date)] = Sent { tenths, is_fallback: status == "fallback" }
+        sent[(gauge, date)] = Sent { tenths, is_fallback: status == "fallback", is_trace }
       }
     }
   }

@@ -9,6 +9,7 @@ pub data Tally {
   fallback: Size = 0,
   never_reported: Size = 0,
   damaged: Size = 0,
+  has_trace: Bool = false,  // Some rain fell that isn't in the sum.
 }
 
 pub fn Tally.readings(self) -> Int { @measured + @fallback }
@@ -46,8 +47,14 @@ pub fn Tally.add(edit self, days: [Day]) {
   claim @never_reported == old @never_reported + days.count(day => day is :never_reported)
   claim @damaged == old @damaged + days.count(day => day is :damaged)
 
+  claim @has_trace == (old @has_trace or any day in days { is_trace(day) })
+
   for day in days {
-    if day.amount() is some(amount) { @rain += amount.rain() }
+    if day.amount() is some(amount) {
+      @rain += amount.rain()
+      if amount is :trace { @has_trace = true }
+    }
+
     match day.status() {
       :measured => @measured += 1
       :fallback => @fallback += 1
@@ -70,6 +77,7 @@ pub spec fn Tally.is_one_more(self, before: Tally, day: Day) -> Bool {
     and @fallback == before.fallback + Int(is_fallback(day))
     and @never_reported == before.never_reported + Int(day is :never_reported)
     and @damaged == before.damaged + Int(day is :damaged)
+    and @has_trace == (before.has_trace or is_trace(day))
 }
 
 // A trace has none.
@@ -79,6 +87,7 @@ pub spec fn measured_tenths(day: Day) -> Int {
 
 pub spec fn is_certain(day: Day) -> Bool { day is :measured(reading) and not reading.is_fallback }
 pub spec fn is_fallback(day: Day) -> Bool { day is :measured(reading) and reading.is_fallback }
+pub spec fn is_trace(day: Day) -> Bool { day is :measured(reading) and reading.amount is :trace }
 
 // This is the tally of just these days.
 pub spec fn Tally.counts(self, days: [Day]) -> Bool {
@@ -87,6 +96,7 @@ pub spec fn Tally.counts(self, days: [Day]) -> Bool {
     and @fallback == days.count(day => is_fallback(day))
     and @never_reported == days.count(day => day is :never_reported)
     and @damaged == days.count(day => day is :damaged)
+    and @has_trace == any day in days { is_trace(day) }
 }
 
 // Whatever fell on the days that are missing or in doubt, `exact` and `at_least` don't mislead.
