@@ -547,6 +547,36 @@ test "whatever fails, a correction leaves the old reading or the new one" with s
   })
 }
 
+test "whatever fails, a correction between a trace and a zero leaves one of the two"
+    with scenarios {
+  (before, after) = each(("T", "0"), ("0", "T"))
+  with_archive(() => {
+    record_series("Karad", "2026-07-01", "T {before} T")
+    check_all_or_nothing("archive record", input: readings(["Karad,2026-07-02,{after}"]), reads: [
+      "archive show --station Karad --from 2026-07-01 --to 2026-07-03",
+    ])
+  })
+}
+
+test "a trace outlasts the loss of either file, and whatever fails in the repair" with scenarios {
+  (lost, status) = each(("2026.first", "fallback"), ("2026.second", "measured"))
+  days = "--station Karad --from 2026-07-01 --to 2026-07-02"
+  with_archive(() => {
+    record_series("Karad", "2026-07-01", "T 0")
+    power_loss()
+    scenarios.remove_file("archive/{lost}")
+    check_all_or_nothing("archive repair", reads: ["archive show {days}"])
+    _ = rain("repair")
+    expect rows_of("show {days}")
+      == ["Karad,2026-07-01,{status},T", "Karad,2026-07-02,{status},0.0"]
+    expect rows_of("requests {days}").size == Int(status == "fallback")
+
+    expect rain("record", readings(["Karad,2026-07-01,Tr", "Karad,2026-07-02,0"]))
+      == "0 new, 0 corrected, 2 confirmed\n"
+    expect rows_of("requests {days}") == []
+  })
+}
+
 fn amounts_around_new_year() -> List<Text> {
   rows = rows_of("show --station Karad --from 2025-12-30 --to 2026-01-02")
   rows.map(row => Text(row.split(',').last() else panic("a row has cells")))
@@ -819,13 +849,19 @@ table Gauge | station: Str | district: Str {
   karad     | "Karad"      | "Satara"
 }
 
-table DayKind  | mm: Int? | status: Str {
-  dry          | 0        | "measured"
-  wet          | 3        | "measured"
-  dry_fallback | 0        | "fallback"
-  wet_fallback | 10       | "fallback"
-  hole         | none     | "never_reported"
-  damaged      | none     | "damaged"
+table DayKind    | mm: Int? | status: Str {
+  dry            | 0        | "measured"
+  trace          | 0        | "measured"
+  wet            | 3        | "measured"
+  dry_fallback   | 0        | "fallback"
+  trace_fallback | 0        | "fallback"
+  wet_fallback   | 10       | "fallback"
+  hole           | none     | "never_reported"
+  damaged        | none     | "damaged"
+}
+
+fn DayKind.shown(self) -> Text {
+  if self is :trace | :trace_fallback { "T" } else { @mm.map(mm => "{mm}.0") else "" }
 }
 
 fn date_of(text: Str) -> Date { Date.parse(text) else panic("that's a date") }
@@ -838,7 +874,7 @@ fn fill_gauge(gauge: Gauge, days: [DayKind], dates: [Date]) {
     date = dates[at]
     offset = 16 * (366 * Int(gauge) + date.day_of_year() - 1)
     if kind is :hole { continue }
-    input += "{gauge.station},{date},{kind.mm else 0}\n"
+    input += "{gauge.station},{date},{if kind is :damaged { "0" } else { kind.shown() }}\n"
     if kind.status != "measured" { to_garble.push(("{date.year}.first", offset)) }
     if kind is :damaged { to_garble.push(("{date.year}.second", offset)) }
   }
@@ -863,7 +899,7 @@ data ModelRows { show: List<Text> = [], requests: List<Text> = [] }
 
 fn ModelRows.add(edit self, station: Str, days: [DayKind], dates: [Date]) {
   for at, day in days {
-    @show.push("{station},{dates[at]},{day.status},{day.mm.map(mm => "{mm}.0") else ""}")
+    @show.push("{station},{dates[at]},{day.status},{day.shown()}")
 
     (from, to) = run_around(days, at, other => other.status == day.status)
     if day.status != "measured" and from == at {
@@ -979,11 +1015,17 @@ test "spells match the model across dry, silent and absent years" (
 
 type Twin = first | second
 type FewDays = Int where 0 <= it < 2
-type FewMillimeters = Int where 0 <= it < 3
+
+table FewAmounts | mm: Str {
+  trace          | "T"
+  zero           | "0.0"
+  one            | "1.0"
+  two            | "2.0"
+}
 
 type Incident =
-  | sent(FewDays, FewMillimeters)
-  | lost_and_sent(FewDays, FewMillimeters, is_wiped: Bool)
+  | sent(FewDays, FewAmounts)
+  | lost_and_sent(FewDays, FewAmounts, is_wiped: Bool)
   | restored_and_sent(choice: u8)
   | one_cell_garbled(FewDays, Twin)
   | one_file_restored(Twin, choice: u8)
@@ -1007,9 +1049,9 @@ test "while one copy is current, each day has the last reading sent" (incidents:
       }
 
       match incident {
-        :sent(at, mm) | :lost_and_sent(at, mm, _) => {
-          record_series("Lonavala", "2026-01-0{at + 1}", "{mm}")
-          last_sent[at] = "{mm}.0"
+        :sent(at, amount) | :lost_and_sent(at, amount, _) => {
+          record_series("Lonavala", "2026-01-0{at + 1}", amount.mm)
+          last_sent[at] = amount.mm
         }
         :restored_and_sent(choice) => {
           for twin in Twin.all {
