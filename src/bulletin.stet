@@ -70,7 +70,7 @@ fn DistrictDay.is_covered(self, min_cover: Percent) -> Bool {
 
 // A trace counts as 0.0 in a depth, but it says that rain fell.
 fn DistrictDay.is_true_zero(self) -> Bool {
-  @tally.certainty() is :exact and @tally.rain == 0 and not @tally.has_trace
+  @tally.certainty() is :exact and @tally.rain == 0 and @tally.traces == 0
 }
 
 pub type Certainty = provisional | incomplete | estimate | exact
@@ -199,7 +199,7 @@ spec fn Summary.has_verdicts_on(self, days: [DistrictDay], min_cover: Percent) -
 
   is_whole = every day in days { day.tally.never_reported + day.tally.damaged == 0 }
   is_dry = is_whole and every day in days {
-    day.tally.fallback == 0 and day.tally.rain == 0 and not day.tally.has_trace
+    day.tally.fallback == 0 and day.tally.rain == 0 and day.tally.traces == 0
   }
 
   has_record = 100 * @covered >= 80 * days.size

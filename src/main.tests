@@ -560,18 +560,18 @@ test "whatever fails, a correction between a trace and a zero leaves one of the 
 
 test "a trace outlasts the loss of either file, and whatever fails in the repair" with scenarios {
   (lost, status) = each(("2026.first", "fallback"), ("2026.second", "measured"))
-  days = "--station Karad --from 2026-07-01 --to 2026-07-02"
+  days = "--station Lonavala --from 2026-01-01 --to 2026-01-02"
   with_archive(() => {
-    record_series("Karad", "2026-07-01", "T 0")
+    record_series("Lonavala", "2026-01-01", "T 0")
     power_loss()
     scenarios.remove_file("archive/{lost}")
     check_all_or_nothing("archive repair", reads: ["archive show {days}"])
     _ = rain("repair")
     expect rows_of("show {days}")
-      == ["Karad,2026-07-01,{status},T", "Karad,2026-07-02,{status},0.0"]
+      == ["Lonavala,2026-01-01,{status},T", "Lonavala,2026-01-02,{status},0.0"]
     expect rows_of("requests {days}").size == Int(status == "fallback")
 
-    expect rain("record", readings(["Karad,2026-07-01,Tr", "Karad,2026-07-02,0"]))
+    expect rain("record", readings(["Lonavala,2026-01-01,Tr", "Lonavala,2026-01-02,0"]))
       == "0 new, 0 corrected, 2 confirmed\n"
     expect rows_of("requests {days}") == []
   })

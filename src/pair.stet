@@ -158,6 +158,15 @@ pub proof fn interrupted_report_leaves_old_or_new(
   }
 }
 
+// Whatever is left of one copy, the other keeps the amount, so a trace doesn't become 0.0 or a gap.
+pub proof fn lost_copy_changes_no_amount(reading: Reading, lost: Cell, address: Address) {
+  require lost.decode(address) is not :intact(_)
+
+  spec kept = cell.encode(reading, address)
+  claim Pair { first: lost, second: kept }.classify(address).amount() == reading.amount
+  claim Pair { first: kept, second: lost }.classify(address).amount() == reading.amount
+}
+
 // A repair also writes the first cell first, and the day reads the same if it stops there.
 pub proof fn interrupted_repair_changes_nothing(pair: Pair, address: Address) {
   claim Pair { ..pair, first: pair.classify(address).to_cell(address) }.classify(address)

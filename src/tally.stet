@@ -9,7 +9,7 @@ pub data Tally {
   fallback: Size = 0,
   never_reported: Size = 0,
   damaged: Size = 0,
-  has_trace: Bool = false,  // Some rain fell that isn't in the sum.
+  traces: Size = 0,  // These are among the measured days and the fallbacks.
 }
 
 pub fn Tally.readings(self) -> Int { @measured + @fallback }
@@ -47,12 +47,12 @@ pub fn Tally.add(edit self, days: [Day]) {
   claim @never_reported == old @never_reported + days.count(day => day is :never_reported)
   claim @damaged == old @damaged + days.count(day => day is :damaged)
 
-  claim @has_trace == (old @has_trace or any day in days { is_trace(day) })
+  claim @traces == old @traces + days.count(day => is_trace(day))
 
   for day in days {
     if day.amount() is some(amount) {
       @rain += amount.rain()
-      if amount is :trace { @has_trace = true }
+      if amount is :trace { @traces += 1 }
     }
 
     match day.status() {
@@ -77,7 +77,7 @@ pub spec fn Tally.is_one_more(self, before: Tally, day: Day) -> Bool {
     and @fallback == before.fallback + Int(is_fallback(day))
     and @never_reported == before.never_reported + Int(day is :never_reported)
     and @damaged == before.damaged + Int(day is :damaged)
-    and @has_trace == (before.has_trace or is_trace(day))
+    and @traces == before.traces + Int(is_trace(day))
 }
 
 // A trace has none.
@@ -96,7 +96,7 @@ pub spec fn Tally.counts(self, days: [Day]) -> Bool {
     and @fallback == days.count(day => is_fallback(day))
     and @never_reported == days.count(day => day is :never_reported)
     and @damaged == days.count(day => day is :damaged)
-    and @has_trace == any day in days { is_trace(day) }
+    and @traces == days.count(day => is_trace(day))
 }
 
 // Whatever fell on the days that are missing or in doubt, `exact` and `at_least` don't mislead.
@@ -108,6 +108,16 @@ pub proof fn total_is_honest(sum: Tally, days: [Day], tenths_that_fell: [Size]) 
 
   claim if sum.certainty() is :exact { tenths_that_fell.sum() == sum.rain.units }
   claim if sum.certainty() is :at_least { tenths_that_fell.sum() >= sum.rain.units }
+}
+
+// Wherever a trace is among the days, it's one more reading, with no more rain and no more gaps.
+pub proof fn trace_is_a_reading_of_nothing(sum: Tally, days: [Day], at: Size, others: Tally) {
+  require days.get(at) is some(:measured(reading)) and reading.amount is :trace
+  require sum.counts(days), others.counts(days[..at] + days[at + 1..])
+
+  claim sum.rain == others.rain
+  claim sum.never_reported == others.never_reported and sum.damaged == others.damaged
+  claim sum.measured + sum.fallback == others.measured + others.fallback + 1
 }
 
 // A depth is what it would be if the gauges with a hole or a damaged cell weren't there at all.
