@@ -65,6 +65,28 @@ U+FEFF. The joiners U+200C and U+200D are allowed, and names that an archive alr
 Other names that look alike count as different, since names are compared exactly, apart from spaces
 around them in a CSV.
 
+## Traces
+For rain that was too little to measure, write `T`, `Tr` or `trace` under `mm`, in any mix of capitals.
+Spaces around it are ignored.
+
+```
+$ printf 'station,date,mm\nKarad,2026-07-07,Tr\n' | rain monsoon record
+1 new, 0 corrected, 0 confirmed
+$ rain monsoon show --from 2026-07-07 --to 2026-07-07
+station,date,status,mm
+Karad,2026-07-07,measured,T
+```
+
+In the other reports, a trace is a reading that counts as 0.0 mm. It adds nothing to a total, it's
+among the readings behind a depth or a normal, and it's a dry day in a spell. It's only requested again
+if it's a fallback. Since rain did fall, though, a bulletin's row with a trace doesn't say `no_rain`.
+
+`record` counts a trace over a trace as `confirmed`, however each is spelled. A trace over a number, or
+a number over a trace, is `corrected`, even if the number is 0. `--dry-below` takes only a number.
+
+Once an archive has a trace, don't use a build from before traces on it. That would take the cell for
+a damaged one, and its `repair` or `record` could erase it.
+
 ## Bulletins
 ```
 $ printf 'station,district\nWai,Satara\n' | rain monsoon register
@@ -114,7 +136,7 @@ far `depth_mm` is from it, in whole percent, and is empty for a normal of 0.0 or
 | `category` | When |
 |-|-|
 | `no_record` | Fewer than four fifths of the days are covered |
-| `no_rain` | Every station measured 0.0 on every day, with no fallback |
+| `no_rain` | Every station measured 0.0 on every day, with no trace or fallback |
 | `no_normal` | There's no departure |
 | `large_excess`, `excess`, `normal`, `deficient` | The departure is at least 60, 20, -19 or -59, in that order |
 | `large_deficient` | Otherwise |
@@ -133,7 +155,7 @@ A cell also has a revision, which says which of two intact copies is the later. 
 takes the next one from the file `revision`, so they keep rising even for a day that lost both cells.
 
 With 5,000 stations and six years, a day's readings took 0.4 s to record, and totals or spells for
-the whole archive about a second. Loading all 10.6 million readings at once took 7 s and 1.2 GB.
+the whole archive about a second. Loading all 10.6 million readings at once took 7 s and 1.3 GB.
 A week's spells took 0.15 s, since no year is read beyond the nearest wet day. With a hundred years of
 files and no wet day in any of them, it took 4 s. With 2,000 stations, a season's bulletin against
 thirty base years took 0.6 s, where `totals` over those years took 1.9 s.
@@ -150,6 +172,8 @@ thirty base years took 0.6 s, where `totals` over those years took 1.9 s.
   Carrying on by the clock when that file is lost is only tested.
 - Once a repair has marked a day as damaged or a fallback, an earlier cell in place of either copy
   doesn't make it `measured`.
+- A reading keeps its amount if either of its two equal cells is lost. Here, above and under Writing,
+  a trace is an amount of its own, so it doesn't turn into 0.0, nor 0.0 into a trace.
 
 **Writing**
 - `record` writes in place only after rebuilding the year, or if it found no unfinished mark, and
@@ -180,7 +204,7 @@ line of the input to its year and cell.
 **Reports**
 - The days behind a report are those in the station's own cells, for each date from `--from` to
   `--to`, whatever bytes the files hold. This assumes that the files don't change meanwhile.
-- No hole or damaged day is among a spell's dry days, and every true zero in the period is.
+- No hole or damaged day is among a spell's dry days, and every true zero or trace in the period is.
 - Each spell is a whole run of dry readings with a day in the period. It's followed to the nearest wet
   day at each end, or else to the period's end or the farthest reading, whichever is farther. One with
   a wet day on each side is the same in every period. This takes the list of years that have files as
@@ -196,7 +220,9 @@ line of the input to its year and cell.
 - Each row of `totals` adds up every registered station of its district once, and its four counts
   are right. It's `exact` just when no day is missing or a fallback, and `provisional` just when one
   is a fallback. If the `measured` days are right, an `exact` total is the rain that fell, and an
-  `at_least` total is no more than that.
+  `at_least` total is no more than that, taking each trace as 0.0.
+- A trace adds no rain to a total or to the sum behind a depth. It counts there as a reading, and never
+  as a missing day.
 
 **Bulletins**
 - A day's depth is the rounded mean of the readings in its stations' own cells for that date. A hole or
@@ -205,8 +231,9 @@ line of the input to its year and cell.
   that month and day, and it's missing just when those are fewer than four fifths.
 - Each row is for one part of the period, at all of its district's stations, and every column follows
   the rules above. Its depth and its normal add up the same days.
-- `no_rain` means that every gauge measured a true zero on every day of the row. `exact` means that
-  none of those readings is missing, and that no fallback is among them or behind a printed normal.
+- `no_rain` means that every gauge measured a true zero, and not a trace, on every day of the row.
+  `exact` means that none of those readings is missing, and that no fallback is among them or behind a
+  printed normal.
 - However a period is cut, the parts have each day once, and their depths add up to the whole period's.
   That the cuts fall at the ends of days, weeks or months is only tested.
 
@@ -221,7 +248,8 @@ out or repeated is only tested.
 - That each report has all of its rows, in order, by comparing it with a plain model.
 - Saving the register, noticing that it has lost stations, and that a refused list changes nothing.
 - The lock, and that a report that's waiting to be read doesn't hold up a writer.
-- The files' names, what `check` prints, the command line and all CSV.
+- The files' names, what `record` and `check` print, the command line and all CSV, including how a
+  trace is spelled.
 
 A reading's range, a name's form and the order of `--from` and `--to` are checked as they're read.
 Indexes and sums that the compiler can't prove safe are checked at run time.

@@ -29,6 +29,9 @@ END
 echo 'Satara,1,53.5,at_least,5,0,1,0' | expect_rows rain monsoon totals $days
 echo 'Karad,2026-07-04,2026-07-04,1,never_reported' | expect_rows rain monsoon requests $days
 
+printf 'station,date,mm\nKarad,2026-07-07,Tr\n' | rain monsoon record
+echo 'Karad,2026-07-07,measured,T' | expect_rows rain monsoon show --from 2026-07-07 --to 2026-07-07
+
 printf 'station,district\nWai,Satara\n' | rain monsoon register
 rain monsoon record <<END
 station,date,mm
