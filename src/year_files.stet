@@ -227,6 +227,8 @@ pub fn YearFiles.record(
 
   by_block = reports.entry_list().group_by(report => report.key / cells_per_block)
   prove every number, group in by_block { are_for_block(group, number) }
+
+  // Grouping leaves no report out.
   prove every report in reports.entry_list() {
     by_block.get(report.key / 256) is some(group) and group.has(report)
   }
