@@ -162,53 +162,63 @@ thirty base years took 0.6 s, where `totals` over those years took 1.9 s.
 
 ## What's proved
 **Cells**
-- A day is measured exactly when one of its two cells passes its check, and zeros never pass.
-  No two days or stations share a cell.
-- A correction to two equal cells, of which one is then torn, reads as the old reading or the new
-  one. This assumes that torn bytes fail the CRC-64.
-- Once a reading is recorded, putting a cell with a lower revision than that run's in place of either
-  copy doesn't change its amount, even if the day had been damaged, wiped or at that amount already.
-  Each `record` uses a revision above the one in an intact `revision` file, and saves it first.
-  Carrying on by the clock when that file is lost is only tested.
-- Once a repair has marked a day as damaged or a fallback, an earlier cell in place of either copy
-  doesn't make it `measured`.
-- A reading keeps its amount if either of its two equal cells is lost. Here, above and under Writing,
-  a trace is an amount of its own, so it doesn't turn into 0.0, nor 0.0 into a trace.
+- A day has a reading just when at least one of its two cells passes its check, and a cell of zeros
+  never passes. No two days or stations share a cell.
+- If a day's two cells are equal, losing one doesn't change the reading's amount, and tearing one during
+  a correction leaves the old reading or the new one.
+- A reading keeps its amount if one of its cells is replaced by a backup's that has a lower revision.
+  That holds even if the day was damaged, wiped or already at that amount when the reading was sent.
+- Once a repair has marked a day as damaged or a fallback, replacing one of its cells with an earlier
+  revision doesn't make it `measured`.
+- Each `record` takes a higher revision than the one in an intact `revision` file, and saves it before
+  it writes a reading.
+
+A trace is an amount of its own, so none of those mishaps turns it into 0.0, or 0.0 into a trace.
+
+These rules have three limits:
+- They assume that a torn or damaged cell fails its check. A cell from another archive can pass.
+- They need one of the day's cells to be intact and up to date. If the first file is from a backup and
+  the second is lost or damaged, the backup's amount can show as `measured`.
+- A new reading is only sure to outrank a backup if the `revision` file was intact and up to date.
+  Otherwise `record` goes by the clock, and a backup made after many quick runs can undo the reading.
 
 **Writing**
-- `record` writes in place only after rebuilding the year, or if it found no unfinished mark, and
-  found the two cells of every pair equal in each block that it writes.
-- The mark is on the disk before a year's files are written or rebuilt, and is only removed once
-  that has succeeded.
+- `record` rebuilds a year before it writes there, unless the year has no unfinished mark and the
+  blocks to be written are the same in both files.
+- The unfinished mark is on the disk before a year's files are written or rebuilt, and is only removed
+  once that has succeeded.
 - A change in place syncs the first file before it writes the second. A rebuild writes only to a
-  draft, which is synced before it replaces the old file.
+  draft, which is synced before it replaces the old file. If it fails, it tries to remove the draft.
 - When a year has been recorded, each of its readings was written to its own cell in both files, and
   synced. The other days in those blocks were written as they read before.
-- A year is only found to need no repair if the two cells of every pair are equal, up to the last
-  byte of the longer file.
-- A rebuild reads to the last byte of the longer file, and writes each block unless all of its days
-  were never reported. If it fails, it tries to remove its draft.
+- A year that's examined is only found to need no repair if every day's two cells are equal, up to the
+  last byte of the longer file.
+- Copying a year to a draft reads to the last byte of the longer file, and leaves out only the blocks
+  in which no day was ever reported.
 
-These are about the calls that are made. That they survive a crash is only tested. So is taking each
-line of the input to its year and cell.
+These are about the steps that the program takes. That the files then survive a crash is only tested.
+So is joining the steps up: that `record` takes each line to its year and cell, that `check` and
+`repair` examine every year, and that `repair` copies each year that needs it before replacing its files.
 
 **The register**
 - Adding or moving a station leaves every station its cells, and every other its district.
-- Every line of a list is true of the register that's saved, so no list gives a station two districts.
+- The register that's saved has each station of the list in the district that the list gives, so no
+  list that gives a station two districts is saved.
 - `register` saves no new name that holds white space beyond ASCII, U+200B or U+FEFF.
-- The register that's loaded has every station of each intact copy, in the same place, and no
-  intact copy has a higher revision.
+- The register that's loaded is as new as either intact copy, and has all of their stations in the
+  same order.
 - No day is reported, and the register isn't changed or saved, until the check for lost stations has
-  passed.
+  passed. That the check finds a lost station is only tested.
 
 **Reports**
 - The days behind a report are those in the station's own cells, for each date from `--from` to
   `--to`, whatever bytes the files hold. This assumes that the files don't change meanwhile.
-- No hole or damaged day is among a spell's dry days, and every true zero or trace in the period is.
+- No hole or damaged day is among a spell's dry days. Every true zero or trace in the period is in a
+  spell.
 - Each spell is a whole run of dry readings with a day in the period. It's followed to the nearest wet
   day at each end, or else to the period's end or the farthest reading, whichever is farther. One with
-  a wet day on each side is the same in every period. This takes the list of years that have files as
-  given. Making that list is only tested.
+  a wet day on each side is the same in every period. Finding which years have files to follow it
+  through is only tested.
 - Whatever happened on the missing days, the real length of a spell with a wet day on each side is
   between its shortest and its longest, and each of those is possible. With an open end, that holds
   for the part from `earliest_from` to `latest_to`.
@@ -225,12 +235,12 @@ line of the input to its year and cell.
   as a missing day.
 
 **Bulletins**
-- A day's depth is the rounded mean of the readings in its stations' own cells for that date. A hole or
-  a damaged cell is in neither the sum nor the count, but its station counts toward the share to cover.
+- A day's depth is the rounded mean of the readings in its stations' own cells for that date. A station
+  with a hole or a damaged cell is left out of the mean, and counts against the day being covered.
 - A date's normal is the rounded mean of such depths, over just the base years that have a reading on
   that month and day, and it's missing just when those are fewer than four fifths.
 - Each row is for one part of the period, at all of its district's stations, and every column follows
-  the rules above. Its depth and its normal add up the same days.
+  the rules for bulletins above. Its depth and its normal add up the same days.
 - `no_rain` means that every gauge measured a true zero, and not a trace, on every day of the row.
   `exact` means that none of those readings is missing, and that no fallback is among them or behind a
   printed normal.
@@ -247,7 +257,7 @@ out or repeated is only tested.
 - That the CRCs catch flipped bits, torn cells and cells in the wrong place.
 - That each report has all of its rows, in order, by comparing it with a plain model.
 - Saving the register, noticing that it has lost stations, and that a refused list changes nothing.
-- The lock, and that a report that's waiting to be read doesn't hold up a writer.
+- The lock, and that a report of up to 64 MiB doesn't hold up a writer while it waits to be read.
 - The files' names, what `record` and `check` print, the command line and all CSV, including how a
   trace is spelled.
 
