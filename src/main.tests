@@ -1395,3 +1395,34 @@ test "a bulletin has just the rows of a plain model" (seed: u32) with scenarios 
     }
   })
 }
+
+// Returns the name and the bytes of each file in a folder.
+fn files_in(folder: Str) -> Map<Text, List<u8>> {
+  scenarios.main_host().edit_disk(disk => {
+    var files = copy disk.files
+    files.retain((path, _) => path.starts_with("{folder}/"))
+    files
+  })
+}
+
+// Runs a command that has to fail and leave every file as it was, and returns its message.
+fn clean_refusal(arguments: Str, input: Str) -> Text {
+  before = files_in("archive")
+  message = refusal(arguments, input)
+  expect before.size > 0 and files_in("archive") == before
+  message
+}
+
+const open_quote = "a quote isn't closed on this line, and no cell may hold a line break"
+
+test "ditto marks don't swallow a line" with scenarios {
+  with_archive(() => {
+    record_series("Baramati", "2026-07-01", "0")
+    sheet = "station,date,mm,remarks\nKarad,2026-07-01,40,\"\nBaramati,2026-07-01,35,\"\n"
+    expect clean_refusal("record", sheet) == "line 2: {open_quote}"
+    expect clean_refusal("register", "station,district,remarks\nMan,Satara,\"\nKhed,Pune,\"\n")
+      == "line 2: {open_quote}"
+    expect clean_refusal("record", "station,date,mm,\"\nKarad,2026-07-01,40,\"\n")
+      == "line 1: {open_quote}"
+  })
+}
