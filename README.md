@@ -50,6 +50,10 @@ Each is run as `rain ARCHIVE COMMAND`, where ARCHIVE is a folder. Input and repo
 `show`, `totals`, `bulletin`, `spells` and `requests` need `--from` and `--to`. They take `--district`,
 and all but `totals` and `bulletin` take `--station`. Any error exits with 2, and a closed pipe with 141.
 
+Each line of an input is a row of its own. A quoted cell may hold commas and doubled quotes, but no line
+break (LF or CR), even in the header or in a column that's ignored, such as remarks. One that does
+refuses the whole input, and the message names the line where it starts. So write a ditto mark as `""""`.
+
 A *fallback* is a reading that may have lost a correction, as when its first copy was torn. It still
 counts at its amount, and is requested until it's sent again.
 

@@ -32,13 +32,33 @@ pub fn each_row<T: csv.Csv + Owned>(file: Path?, handle: fn(Int, take T) fails B
   }
 
   text = input.utf8() else fail BadInput.not_utf8
-  decode_rows<T>(text, handle) catch e {
+  readable = up_to_quoted_break(text)
+  decode_rows<T>(readable, handle) catch e {
     fail match e {
       BadInput(bad) => bad
-      csv.ParseError(bad) => BadInput.bad_line(bad.line, "{bad.kind.message()}")
+      csv.ParseError(bad) => BadInput.bad_line(bad.line, reason_for(bad.kind))
       csv.RecordError(bad) => BadInput.bad_line(bad.line, "{bad.column}: {bad.message}")
     }
   }
+
+  if readable.size < text.size { panic("the CSV reader refuses an odd number of quotes") }
+}
+
+// CSV lets a quoted cell span lines, so two ditto marks would make one row of two lines. Cut at the
+// break, such a cell is an unclosed quote, which the reader refuses on the line where it starts.
+fn up_to_quoted_break(text: Str) -> Str {
+  var is_quoted = false
+  for at, byte in text.bytes {
+    if byte == '"' { is_quoted = not is_quoted }
+    if is_quoted and byte is '\n' | '\r' { return text[..at] }
+  }
+
+  text
+}
+
+fn reason_for(kind: csv.ErrorKind) -> Text {
+  if kind is not :unclosed_quote { return "{kind.message()}" }
+  "a quote isn't closed on this line, and no cell may hold a line break"
 }
 
 fn decode_rows<T: csv.Csv + Owned>(text: Str, handle: fn(Int, take T) fails BadInput) {
