@@ -1426,3 +1426,32 @@ test "ditto marks don't swallow a line" with scenarios {
       == "line 1: {open_quote}"
   })
 }
+
+test "a reading from another district's gauge is refused, even if it's replaced" with scenarios {
+  (ours, theirs) = ("Karad,Satara,2026-07-01,40\n", "Karad,Bidar,2026-07-01,0\n")
+  with_archive(() => {
+    reason = "the station Karad is registered in Satara, and not in Bidar"
+    header = "station,district,date,mm\n"
+    expect clean_refusal("record", header + ours + theirs) == "line 3: {reason}"
+    expect clean_refusal("record", header + theirs + ours) == "line 2: {reason}"
+  })
+}
+
+test "a reading's district has to be exactly the present one, or blank" with scenarios {
+  with_archive(() => {
+    _ = rain("register", "station,district\nKarad,Sangli\n")
+    sheet = "mm,station,date, District \n40,Karad,2026-07-01,"
+    for district in ["Satara", "Pune", "sangli", "Sangli\u{a0}", "Sang li", "Sang", "\u{a0}"] {
+      expect clean_refusal("record", "{sheet}{district}\n")
+        .starts_with("line 2: the station Karad is registered in Sangli, and not in ")
+    }
+
+    for at, district in ["Sangli", " Sangli\t", "\" Sangli\"", "", "  ", "\"\""] {
+      expect rain("record", "{sheet}{district}\n")
+        == "{Int(at == 0)} new, 0 corrected, {Int(at > 0)} confirmed\n"
+    }
+
+    expect clean_refusal("record", "{sheet}\n0,Wai,2026-07-01,Satara\n")
+      == "the station Wai isn't registered"
+  })
+}
