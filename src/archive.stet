@@ -118,13 +118,18 @@ pub fn register_stations(folder: Path, list: [listing.Entry]) -> List<stations.C
   changes
 }
 
-pub data GaugeReport { station: stations.Name, date: Date, mm: Amount }
+pub data GaugeReport { station: stations.Name, district: Text?, date: Date, mm: Amount }
 
 pub GaugeReport is csv.Csv
 
 // Stores the reports, of which the last for any station and day counts. If one names an unknown
 // station, none is stored.
-pub fn record(folder: Path, reports: [GaugeReport]) -> Receipt {
+pub fn record(folder: Path, reports: [(Int, GaugeReport)]) -> Receipt {
+  // Nothing is written unless each line's station is in the district that the line gives.
+  claim before YearFiles.record(_, _, _, _) { match_the_register(reports) }
+  claim before revisions.reserve(_) { match_the_register(reports) }
+  claim before save_register(_, _) { match_the_register(reports) }
+
   claim before YearFiles.record(_, _, used, _) { revisions.reserve(folder) returned used }
   claim never uses files except [
     files.read,
@@ -144,7 +149,7 @@ pub fn record(folder: Path, reports: [GaugeReport]) -> Receipt {
   register = load_register(folder)
   numbers = Map.of(register.all(), ((number, station)) => (station.name, number))
   var by_year = Map<Year, Map<CellIndex, Amount>>()
-  for report in reports {
+  for (_, report) in reports {
     number = numbers.get(report.station) else fail stations.Unknown.station(report.station)
     by_year.get_or_insert(report.date.year, Map())[layout.index_of(number, report.date)] = report.mm
   }
@@ -161,6 +166,14 @@ pub fn record(folder: Path, reports: [GaugeReport]) -> Receipt {
   }
 
   receipt
+}
+
+spec fn match_the_register(reports: [(Int, GaugeReport)]) -> Bool {
+  any load_register(_) returned register {
+    every (_, report) in reports {
+      if report.district is some(given) { register.districts.get(report.station) == given }
+    }
+  }
 }
 
 pub type Part = register | year(Year)

@@ -56,7 +56,7 @@ fn register(folder: Path, file: Path?, edit output: Output) {
 }
 
 fn record(folder: Path, file: Path?, edit output: Output) {
-  receipt = archive.record(folder, tables.read<GaugeReport>(file))
+  receipt = archive.record(folder, tables.read<GaugeReport>(file, optional: ["district"]))
   output.add("{receipt.new} new, {receipt.corrected} corrected, {receipt.confirmed} confirmed\n")
 }
 

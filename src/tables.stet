@@ -14,15 +14,20 @@ pub BadInput is Shown {
   }
 }
 
-// Reads a CSV that has a header, from standard input if there's no file.
-pub fn read<T: csv.Csv + Owned>(file: Path?) -> List<T> {
-  var records = List<T>()
-  each_row<T>(file, (_, take record) => records.push(record))
+// Reads a CSV that has a header, from standard input if there's no file. Each row comes with the
+// number of its line. The header may lack the columns that are `optional`.
+pub fn read<T: csv.Csv + Owned>(file: Path?, optional: [Str]) -> List<(Int, T)> {
+  var records = List<(Int, T)>()
+  each_row<T>(file, optional, (line, take record) => records.push((line, record)))
   records
 }
 
-// Reads it in the same way, and gives `handle` each row with the number of its line.
-pub fn each_row<T: csv.Csv + Owned>(file: Path?, handle: fn(Int, take T) fails BadInput) {
+// Reads it in the same way, and gives each row to `handle`.
+pub fn each_row<T: csv.Csv + Owned>(
+  file: Path?,
+  optional: [Str] = [],
+  handle: fn(Int, take T) fails BadInput,
+) {
   input = io.reader_or_stdin(file).read_all()
 
   // If a transfer broke off, 0.7 may have become 0, which would pass for a dry day.
@@ -33,7 +38,7 @@ pub fn each_row<T: csv.Csv + Owned>(file: Path?, handle: fn(Int, take T) fails B
 
   text = input.utf8() else fail BadInput.not_utf8
   readable = up_to_quoted_break(text)
-  decode_rows<T>(readable, handle) catch e {
+  decode_rows<T>(readable, optional, handle) catch e {
     fail match e {
       BadInput(bad) => bad
       csv.ParseError(bad) => BadInput.bad_line(bad.line, reason_for(bad.kind))
@@ -61,18 +66,21 @@ fn reason_for(kind: csv.ErrorKind) -> Text {
   "a quote isn't closed on this line, and no cell may hold a line break"
 }
 
-fn decode_rows<T: csv.Csv + Owned>(text: Str, handle: fn(Int, take T) fails BadInput) {
+fn decode_rows<T: csv.Csv + Owned>(
+  text: Str,
+  optional: [Str],
+  handle: fn(Int, take T) fails BadInput,
+) {
   var rows = csv.named_reader(text, ',')
   rows.rename_columns(name => name.trim().lower_ascii())
   for column in csv.column_names<T>() {
-    if not rows.names.has(column) {
+    if not rows.names.has(column) and not optional.has(column) {
       fail BadInput.bad_line(1, "the header has no {column} column")
     }
   }
 
-  while rows.next() {
-    handle(rows.line, rows.decode<T>(csv.RecordOptions { trim_cells: true }))
-  }
+  options = csv.RecordOptions { allow_missing: optional, trim_cells: true }
+  while rows.next() { handle(rows.line, rows.decode<T>(options)) }
 }
 
 // Holds a report back until the archive is unlocked. Printing waits for whoever reads it, and they
