@@ -54,6 +54,10 @@ Each line of an input is a row of its own. A quoted cell may hold commas and dou
 break (LF or CR), even in the header or in a column that's ignored, such as remarks. One that does
 refuses the whole input, and the message names the line where it starts. So write a ditto mark as `""""`.
 
+`record`'s input may have a `district` column beside `station`, `date` and `mm`. A line whose district
+isn't its station's present one refuses the whole input, even if a later line replaces it. A blank
+district isn't checked.
+
 A *fallback* is a reading that may have lost a correction, as when its first copy was torn. It still
 counts at its amount, and is requested until it's sent again.
 
@@ -213,6 +217,8 @@ So is joining the steps up: that `record` takes each line to its year and cell, 
   same order.
 - No day is reported, and the register isn't changed or saved, until the check for lost stations has
   passed. That the check finds a lost station is only tested.
+- `record` writes nothing unless each district that its input gives is that station's in the register.
+  Reading the column is only tested.
 
 **Reports**
 - The days behind a report are those in the station's own cells, for each date from `--from` to

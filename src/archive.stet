@@ -11,6 +11,7 @@ import ./rainfall { Amount }
 import ./revisions
 import ./stations { Register, Station }
 import ./stored { Stored }
+import ./tables { BadInput }
 import ./tally { Tally }
 import ./year_files { Receipt, YearFiles }
 
@@ -122,8 +123,8 @@ pub data GaugeReport { station: stations.Name, district: Text?, date: Date, mm: 
 
 pub GaugeReport is csv.Csv
 
-// Stores the reports, of which the last for any station and day counts. If one names an unknown
-// station, none is stored.
+// Stores the reports, each of which comes with its line's number. The last for any station and day
+// counts. If one names an unknown station or the wrong district, none is stored.
 pub fn record(folder: Path, reports: [(Int, GaugeReport)]) -> Receipt {
   // Nothing is written unless each line's station is in the district that the line gives.
   claim before YearFiles.record(_, _, _, _) { match_the_register(reports) }
@@ -154,6 +155,7 @@ pub fn record(folder: Path, reports: [(Int, GaugeReport)]) -> Receipt {
     by_year.get_or_insert(report.date.year, Map())[layout.index_of(number, report.date)] = report.mm
   }
 
+  refuse_other_districts(reports, register)
   if not is_saved_twice(folder) {
     refuse_lost_stations(folder, register)
     save_register(folder, register)
@@ -166,6 +168,23 @@ pub fn record(folder: Path, reports: [(Int, GaugeReport)]) -> Receipt {
   }
 
   receipt
+}
+
+// Such a line is from another gauge with the same name, whose reading would replace this one's.
+fn refuse_other_districts(reports: [(Int, GaugeReport)], register: Register) {
+  claim succeeds == every (_, report) in reports {
+    if report.district is some(given) { register.districts.get(report.station) == given }
+  }
+
+  for (line, report) in reports {
+    given = report.district else continue
+    name = report.station
+    present = register.districts.get(name) else fail stations.Unknown.station(name)
+    if given != present {
+      reason = "the station {name} is registered in {present}, and not in {given}"
+      fail BadInput.bad_line(line, reason)
+    }
+  }
 }
 
 spec fn match_the_register(reports: [(Int, GaugeReport)]) -> Bool {
