@@ -1,6 +1,8 @@
 // These tests run the real main on a simulated machine.
 import codec
+import file_details
 import random
+import sim
 import tasks
 import time { Date }
 import server/scenarios {
@@ -1399,8 +1401,11 @@ test "a bulletin has just the rows of a plain model" (seed: u32) with scenarios 
 // Returns the name and the bytes of each file in a folder.
 fn files_in(folder: Str) -> Map<Text, List<u8>> {
   scenarios.main_host().edit_disk(disk => {
-    var files = copy disk.files
-    files.retain((path, _) => path.starts_with("{folder}/"))
+    var files = Map<Text, List<u8>>()
+    for path, bytes in disk.files {
+      if path.strip_prefix("{folder}/") is some(name) { files[name] = bytes }
+    }
+
     files
   })
 }
@@ -1454,4 +1459,87 @@ test "a reading's district has to be exactly the present one, or blank" with sce
     expect clean_refusal("record", "{sheet}\n0,Wai,2026-07-01,Satara\n")
       == "the station Wai isn't registered"
   })
+}
+
+// The two archives differ in their stations, their readings, their years and what needs a repair.
+fn with_two_archives(scene: fn()) {
+  with_archive(() => {
+    record_series("Lonavala", "2026-01-01", "0 0")
+    overwrite("second", 1, 1, 7)
+    write_file("archive/stations.second", "rot")
+    _ = run_command("other register", input: "station,district\nLonavala,Raigad\nKarad,Bidar\n")
+    _ = run_command("other record", input: readings([
+      "Lonavala,2025-12-31,40", "Lonavala,2026-01-01,40", "Karad,2026-01-02,40",
+    ]))
+    scene()
+  })
+}
+
+type Switch = of_link | of_folder
+
+const new_year = "--from 2025-12-31 --to 2026-01-02"
+const most_file_operations = 120
+
+test "wherever archives are switched, a command runs wholly in one and leaves the other alone"
+    with scenarios {
+  (command, input) = each(
+    ("register", "station,district\nWai,Satara\n"),
+    ("record", "station,date,mm\nKarad,2026-01-02,5\n"),
+    ("repair", ""),
+    ("check", ""),
+    ("stations", ""),
+    ("totals {new_year}", ""),
+  )
+  (switch, operation) = (each(Switch.all), each(1..=most_file_operations))
+  with_two_archives(() => {
+    host = scenarios.main_host()
+    before = [files_in("archive"), files_in("other")]
+
+    // Copies of the two show what the command does when nothing is switched.
+    var expected = List<(CommandResult, Text)>()
+    for at, files in before {
+      for name, bytes in files { write_file("copy{at}/{name}", bytes) }
+      expected.push((run_command("copy{at} {command}", input: input), state_of("copy{at}")))
+    }
+
+    host.run_function(() => file_details.make_symlink("archive", "live"))
+    path = if switch is :of_link { "live" } else { "archive" }
+    (result, switched) = sim.pause_at_file_operation(
+      operation,
+      1m,
+      () => run_command("{path} {command}", input: input),
+      _ => host.run_function(() => switch.carry_out()),
+    )
+    if operation == most_file_operations { expect switched is none }  // So none was left out.
+
+    is_moved = switch is :of_folder and switched is not none
+    folders = if is_moved { ["retired", "archive"] } else { ["archive", "other"] }
+    expect [0, 1].any(used => {
+      (result, state_of(folders[used])) == expected[used]
+        and files_in(folders[1 - used]) == before[1 - used]
+    })
+  })
+}
+
+fn Switch.carry_out(self) {
+  match self {
+    :of_link => {
+      io.remove("live")
+      file_details.make_symlink("other", "live")
+    }
+    :of_folder => {
+      io.rename("archive", "retired")
+      io.rename("other", "archive")
+    }
+  }
+}
+
+fn state_of(folder: Str) -> Text {
+  var state = ""
+  for command in ["stations", "show {new_year}", "check"] {
+    result = run_command("{folder} {command}")
+    state += result.stdout + result.stderr
+  }
+
+  state
 }
