@@ -25,6 +25,9 @@
 11. An accepted trace stays a trace until it's corrected, through a crash, a repair or the loss of one
     copy.
 12. A trace adds nothing to any sum of rain, and is never taken for a missing day.
+13. An accepted input had each of its lines read as a line of its own, and a refused one changes nothing.
+14. No reading is stored for a station outside the district that its line gives.
+15. A command reads and changes only the one archive that it locked.
 
 ## Other rules
 - A reading is a trace, or 0 to 6553.5 mm in tenths. A blank or a code such as -99.9 is refused.
@@ -66,6 +69,9 @@
   fallback.
 - A read error stops the command, even if the file's twin is intact. If the file is moved away,
   `repair` remakes it from its twin.
+- One of an archive's files may be a symbolic link to another file in its folder. One that leads outside
+  or nowhere stops the commands that need it. If an archive has links, a command that waited for the
+  lock while the archive was switched exits with 2.
 - An archive written by a build of 2027-01-08 or later has to open. Earlier builds don't matter.
 - A report keeps writers waiting while it's worked out. One of over 64 MiB, or some two million rows,
   also keeps them waiting while it's read.

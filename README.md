@@ -159,6 +159,10 @@ copies it's about to write over differ, it first rebuilds that year into new fil
 stations is kept twice too, and the newer copy counts. An flock on the folder makes commands take
 turns.
 
+A command opens the folder once, before it waits for the lock, and finishes there even if the folder is
+renamed or a link to it is switched. So after a switch, a `record` that was under way has gone to the old
+archive. Let such commands finish before you empty the old folder.
+
 A cell also has a revision, which says which of two intact copies is the later. Each run of `record`
 takes the next one from the file `revision`, so they keep rising even for a day that lost both cells.
 
@@ -191,6 +195,8 @@ These rules have three limits:
   Otherwise `record` goes by the clock, and a backup made after many quick runs can undo the reading.
 
 **Writing**
+- A command opens and locks one folder at most, and reads and writes the archive's files only through
+  an open folder. That a switch of archives then does no harm is only tested.
 - `record` rebuilds a year before it writes there, unless the year has no unfinished mark and the
   blocks to be written are the same in both files.
 - The unfinished mark is on the disk before a year's files are written or rebuilt, and is only removed
@@ -267,7 +273,8 @@ out or repeated is only tested.
 - That the CRCs catch flipped bits, torn cells and cells in the wrong place.
 - That each report has all of its rows, in order, by comparing it with a plain model.
 - Saving the register, noticing that it has lost stations, and that a refused list changes nothing.
-- The lock, and that a report of up to 64 MiB doesn't hold up a writer while it waits to be read.
+- The lock, switching archives at each step of a command, links among an archive's files, and that a
+  report of up to 64 MiB doesn't hold up a writer while it waits to be read.
 - The files' names, what `record` and `check` print, the command line and all CSV, including how a
   trace is spelled.
 

@@ -1,8 +1,8 @@
-// An archive is a folder with two copies of the register, and each year's files. A lock on the
-// folder lets in one writer or any number of readers, and the kernel releases it after a crash.
+// An archive is a folder with two copies of the register, and each year's files.
 import csv
 import io
 import time { Date, Year }
+import ./folders { Locked }
 import ./layout { CellIndex, StationNumber }
 import ./listing
 import ./pair { Day }
@@ -32,30 +32,26 @@ pub Problem is Shown {
 
 const register_names: List<Text> = ["stations.first", "stations.second"]
 
-fn read_if_present(path: Path) -> List<u8>? {
-  io.read(path) catch io.Error { reason: :missing, .. } { return none }
-}
-
 // A crash can leave the second copy behind the first, and either may have come from a backup.
-fn load_register(folder: Path) -> Register {
+fn load_register(folder: Locked) -> Register {
   // Saving the result over an intact copy loses none of that copy's stations.
   claim if succeeds {
-    every io.read(_, _) returned saved {
+    every io.Folder.read(_, _, _) returned saved {
       if Register.decode(saved) returns some(intact) { stations.keeps_places(result, intact) }
     }
   }
 
   // Nor does it undo a later move.
   claim if succeeds {
-    every io.read(_, _) returned saved {
+    every io.Folder.read(_, _, _) returned saved {
       if Register.decode(saved) returns some(intact) { result.revision >= intact.revision }
     }
   }
 
-  claim if succeeds { io.read.calls.size == 2 }
+  claim if succeeds { io.Folder.read.calls.size == 2 }
 
-  first = read_if_present("{folder}/{register_names[0]}")
-  second = read_if_present("{folder}/{register_names[1]}")
+  first = folder.read_if_present(register_names[0])
+  second = folder.read_if_present(register_names[1])
   if first is none and second is none { fail Problem.no_register }
 
   match (Register.decode(first else []), Register.decode(second else [])) {
@@ -65,20 +61,20 @@ fn load_register(folder: Path) -> Register {
   }
 }
 
-fn save_register(folder: Path, register: Register) {
-  for name in register_names { io.save("{folder}/{name}", register.encode()) }
+fn save_register(folder: Locked, register: Register) {
+  for name in register_names { folder.save(name, register.encode()) }
 }
 
 // The register has been loaded, so one copy is intact. An earlier version may have saved it in
 // other bytes than this one would, so the copies are compared with each other.
-fn is_saved_twice(folder: Path) -> Bool {
-  copies = register_names.map(name => read_if_present("{folder}/{name}"))
+fn is_saved_twice(folder: Locked) -> Bool {
+  copies = register_names.map(name => folder.read_if_present(name))
   copies[0] == copies[1]
 }
 
 // Stations are lost if the register was deleted, or only an old backup of it is left. A new station
 // would then be given another's cells, and a report that leaves a gauge out would look complete.
-fn refuse_lost_stations(folder: Path, register: Register) {
+fn refuse_lost_stations(folder: Locked, register: Register) {
   end = register.districts.size * layout.cells_per_station
   for year in year_files.years_in(folder) {
     if (YearFiles { folder, year }).reader().has_reading_from(end) {
@@ -88,7 +84,7 @@ fn refuse_lost_stations(folder: Path, register: Register) {
 }
 
 // Creates the archive if it's new.
-pub fn register_stations(folder: Path, list: [listing.Entry]) -> List<stations.Change> {
+pub fn register_stations(path: Path, list: [listing.Entry]) -> List<stations.Change> {
   // Every line of the list is true of the register that's saved.
   claim before save_register(_, saved) {
     every entry in list {
@@ -106,10 +102,10 @@ pub fn register_stations(folder: Path, list: [listing.Entry]) -> List<stations.C
   }
 
   // A list that's refused leaves no new folder behind.
-  if not io.exists(folder) { listing.refuse_mix_ups(list, Register.new()) }
+  if not io.exists(path) { listing.refuse_mix_ups(list, Register.new()) }
 
-  io.make_folders(folder)
-  _lock = io.lock("{folder}/")
+  io.make_folders(path)
+  folder = folders.lock_to_edit(path)
   var register = load_register(folder) catch Problem.no_register { Register.new() }
   refuse_lost_stations(folder, register)
   listing.refuse_mix_ups(list, register)
@@ -125,16 +121,16 @@ pub GaugeReport is csv.Csv
 
 // Stores the reports, each of which comes with its line's number. The last for any station and day
 // counts. If one names an unknown station or the wrong district, none is stored.
-pub fn record(folder: Path, reports: [(Int, GaugeReport)]) -> Receipt {
+pub fn record(path: Path, reports: [(Int, GaugeReport)]) -> Receipt {
   // Nothing is written unless each line's station is in the district that the line gives.
   claim before YearFiles.record(_, _, _, _) { match_the_register(reports) }
   claim before revisions.reserve(_) { match_the_register(reports) }
   claim before save_register(_, _) { match_the_register(reports) }
 
-  claim before YearFiles.record(_, _, used, _) { revisions.reserve(folder) returned used }
+  claim before YearFiles.record(_, _, used, _) { revisions.reserve(_) returned used }
   claim never uses files except [
     files.read,
-    io.lock,
+    folders.lock_to_edit,
     save_register,
     revisions.reserve,
     YearFiles.record,
@@ -146,7 +142,7 @@ pub fn record(folder: Path, reports: [(Int, GaugeReport)]) -> Receipt {
     is_saved_twice returned true or save_register returned _
   }
 
-  _lock = io.lock("{folder}/")
+  folder = folders.lock_to_edit(path)
   register = load_register(folder)
   numbers = Map.of(register.all(), ((number, station)) => (station.name, number))
   var by_year = Map<Year, Map<CellIndex, Amount>>()
@@ -206,7 +202,7 @@ pub Part is Shown {
   }
 }
 
-fn parts_to_repair(folder: Path) -> List<Part> {
+fn parts_to_repair(folder: Locked) -> List<Part> {
   var parts = List<Part>()
   if not is_saved_twice(folder) { parts.push(:register) }
   for year in year_files.years_in(folder) {
@@ -217,10 +213,10 @@ fn parts_to_repair(folder: Path) -> List<Part> {
 }
 
 // Gives everything two equal copies again, and returns the parts that needed it.
-pub fn repair(folder: Path) -> List<Part> {
-  claim never uses files except [files.read, io.lock, save_register, YearFiles.repair]
+pub fn repair(path: Path) -> List<Part> {
+  claim never uses files except [files.read, folders.lock_to_edit, save_register, YearFiles.repair]
 
-  _lock = io.lock("{folder}/")
+  folder = folders.lock_to_edit(path)
   register = load_register(folder)
   refuse_lost_stations(folder, register)
 
@@ -236,20 +232,17 @@ pub fn repair(folder: Path) -> List<Part> {
 }
 
 // An archive that's open for reading. Nothing in it changes until this is dropped.
-pub type Archive { folder: Path, pub readonly register: Register, lock: io.Lock }
+pub type Archive { folder: Locked, pub readonly register: Register }
 
-pub fn open(folder: Path) -> Archive {
-  lock = io.lock("{folder}/", shared: true)
+pub fn open(path: Path) -> Archive {
+  folder = folders.lock_to_read(path)
   register = load_register(folder)
   refuse_lost_stations(folder, register)
-  Archive { folder, register, lock }
+  Archive { folder, register }
 }
 
 // This works even if stations have been lost, since those that are left are needed to restore it.
-pub fn read_register(folder: Path) -> Register {
-  _lock = io.lock("{folder}/", shared: true)
-  load_register(folder)
-}
+pub fn read_register(path: Path) -> Register { load_register(folders.lock_to_read(path)) }
 
 // Returns each day of the period, in order.
 pub fn Archive.days(self, station: StationNumber, span: Period) -> List<Day> {

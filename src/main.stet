@@ -3,6 +3,7 @@ import io
 import system
 import ./archive { GaugeReport }
 import ./bulletin
+import ./folders
 import ./listing
 import ./period { Period }
 import ./reports
@@ -36,6 +37,29 @@ data Dryness {
 Options is cli.Cli { archive as "ARCHIVE", command as "COMMAND" }
 Dryness is cli.Cli { dry_below as "--dry-below MM" }
 Districts is cli.Cli { names as "--district NAME" }
+
+// An archive's files are only reached through a folder that's open and locked. Before that,
+// `register` may create the folder, and the input is read.
+claim never uses files except [
+  io.exists,
+  io.make_folders,
+  tables.each_row,
+  folders.lock_to_read,
+  folders.lock_to_edit,
+  io.Folder.list_names,
+  io.Folder.exists,
+  io.Folder.read,
+  io.Folder.save,
+  io.Folder.open,
+  io.Folder.open_to_write,
+  io.Folder.create_new,
+  io.Folder.rename,
+  io.Folder.remove,
+  io.File.size,
+  io.File.read_at,
+  io.File.write_at,
+  io.File.sync,
+]
 
 // No report is made from a register that has lost stations, and it's neither added to nor saved.
 claim before archive.Archive.days(source, _, _) {
@@ -75,8 +99,11 @@ fn repair(folder: Path, edit output: Output) {
 
 fn run(folder: Path, command: Command) -> u8 {
   // The other commands change no file.
-  claim never uses files except [files.read, io.lock, register, record, repair]
+  claim never uses files except [files.read, folders.lock_to_read, register, record, repair]
   claim never uses Stdout except [Output.print]
+
+  // No command has a second folder, which could be another archive's.
+  claim folders.lock_to_read.calls.size + folders.lock_to_edit.calls.size <= 1
 
   var output = Output.new(), to_repair = List<archive.Part>()
   match command {

@@ -1521,6 +1521,44 @@ test "wherever archives are switched, a command runs wholly in one and leaves th
   })
 }
 
+test "an archive's files may be links to others in its folder" with scenarios {
+  name = each("2026.first", "stations.second", "revision")
+  with_archive(() => {
+    record_series("Karad", "2026-01-01", "40")
+    link_to_moved("archive", name)
+    record_series("Karad", "2026-01-02", "0")
+    expect rows_of("totals --district Satara {new_year}") == ["Satara,1,40.0,at_least,2,0,1,0"]
+    expect rain("repair") == "nothing to repair\n"
+    expect files_in("archive").has("{name}.moved") and not files_in("archive").has(name)
+  })
+}
+
+test "a link isn't looked up in an archive that's switched in while a command waits"
+    with scenarios {
+  with_two_archives(() => {
+    link_to_moved("other", "2026.first", "aside")
+    link_to_moved("archive", "2026.first")
+    host = scenarios.main_host()
+    waiting = host.run_function(() => {
+      _lock = io.lock("archive/")
+      process = scenarios.start_command("archive totals {new_year}")
+      scenarios.wait(1s)
+      Switch.of_folder.carry_out()
+      process
+    })
+
+    expect waiting.wait_for_exit(1m) == 2 and waiting.stdout() == ""
+  })
+}
+
+fn link_to_moved(folder: Path, name: Str, suffix: Str = "moved") {
+  scenarios.main_host().run_function(() => {
+    files = io.Folder.open_to_edit(folder)
+    files.rename(name, "{name}.{suffix}")
+    file_details.make_symlink_below(files, name, "{name}.{suffix}")
+  })
+}
+
 fn Switch.carry_out(self) {
   match self {
     :of_link => {

@@ -1,8 +1,9 @@
 // Each run of `record` gets a revision for the readings that it stores. The count is kept apart
 // from the cells, since a day that has lost both of its cells can't say how far its revisions had
-// got, and a backup may still hold any of them. Callers hold the archive's lock.
+// got, and a backup may still hold any of them.
 import crc
 import io
+import ./folders { Locked }
 import ./pair { OutOfRevisions }
 
 const start_of_2020 = Moment.from_seconds(1_577_836_800)
@@ -37,20 +38,19 @@ fn decode(saved: [u8]) -> u32? {
 }
 
 // Returns a revision above the last that was given out, once the disk has a note of it.
-pub fn reserve(folder: Path) -> u32 {
+pub fn reserve(folder: Locked) -> u32 {
   claim if succeeds {
-    every io.read(_, _) returned saved { result > (decode(saved) else 0) }
+    every io.Folder.read(_, _, _) returned saved { result > (decode(saved) else 0) }
   }
 
   claim if succeeds {
-    any io.save(_, saved, durable) returned _ { decode(saved) == result and durable }
+    any io.Folder.save(_, _, saved, _, durable) returned _ { decode(saved) == result and durable }
   }
 
-  claim before io.save(target, _, _) { io.read(target) called }
+  claim before io.Folder.save(_, target, _, _, _) { io.Folder.read(path: target) called }
 
-  path: Path = "{folder}/revision"
-  saved = io.read(path) catch io.Error { reason: :missing, .. } { List<u8>() }
+  saved = folder.read_if_present("revision") else List<u8>()
   revision = following(decode(saved), Clock.now())
-  io.save(path, encode(revision))
+  folder.save("revision", encode(revision))
   revision
 }

@@ -1,24 +1,26 @@
-// Reads and writes one year's two sparse files. Callers hold the archive's lock.
+// Reads and writes one year's two sparse files.
 import io
 import time { Year }
 import ./cell
+import ./folders { Locked }
 import ./layout { CellIndex, address_of, block_size, cells_per_block }
 import ./pair { Day, Pair }
 import ./rainfall { Amount }
 import ./stored { Stored }
 
-pub data YearFiles { folder: Path, year: Year }
+pub data YearFiles { folder: read Locked, year: Year }
 
 type Side = first | second
 
 // This empty file is there from before a change begins until all of it is on the disk.
 const unfinished_mark = "unfinished"
 
-fn YearFiles.path(self, extension: Str) -> Path { "{@folder}/{@year.zero_pad(4)}.{extension}" }
+fn YearFiles.name(self, extension: Str) -> Text { "{@year.zero_pad(4)}.{extension}" }
+fn YearFiles.file_of(self, side: Side) -> Text { @folder.resolve(@name(side.name)) }
 
 // Returns the years that have a file in the folder, in order.
-pub fn years_in(folder: Path) -> List<Year> {
-  var years = io.list_names(folder).filter_map(name => year_named_by(name))
+pub fn years_in(folder: Locked) -> List<Year> {
+  var years = folder.files.list_names().filter_map(name => year_named_by(name))
   years.dedup()
   years
 }
@@ -35,27 +37,27 @@ pub type Reader { year: Year, first: io.File?, second: io.File? }
 pub fn YearFiles.reader(self) -> Reader {
   claim if succeeds {
     result.year == @year
-      and was_opened(result.first, @path(Side.first.name))
-      and was_opened(result.second, @path(Side.second.name))
+      and @was_opened(result.first, @file_of(:first))
+      and @was_opened(result.second, @file_of(:second))
   }
 
   Reader {
     year: @year,
-    first: open_if_present(@path(Side.first.name)),
-    second: open_if_present(@path(Side.second.name)),
+    first: @open_if_present(@file_of(:first)),
+    second: @open_if_present(@file_of(:second)),
   }
 }
 
-fn open_if_present(path: Path) -> io.File? {
-  io.open(path) catch io.Error { reason: :missing, .. } { return none }
+fn YearFiles.open_if_present(self, name: Str) -> io.File? {
+  @folder.files.open(name) catch io.Error { reason: :missing, .. } { return none }
 }
 
 // Only a file that's missing goes unread.
-spec fn was_opened(file: io.File?, path: Path) -> Bool {
+spec fn YearFiles.was_opened(self, file: io.File?, name: Str) -> Bool {
   if file is some(present) {
-    present.name == path.display()
+    present.name == @folder.files.name_of(name)
   } else {
-    any io.open(tried) failed e { tried == path and e.reason is :missing }
+    any io.Folder.open(_, tried) failed e { tried == name and e.reason is :missing }
   }
 }
 
@@ -344,36 +346,39 @@ fn with_reports(
 
 fn YearFiles.begin_change(self) {
   claim if succeeds {
-    io.open_to_write(@path(unfinished_mark), create: true, durable: true) returned _
+    io.Folder.open_to_write(path: @name(unfinished_mark), create: true, durable: true) returned _
   }
 
-  _ = io.open_to_write(@path(unfinished_mark))
+  _ = @folder.files.open_to_write(@name(unfinished_mark))
 }
 
-fn YearFiles.end_change(self) { io.remove(@path(unfinished_mark)) }
+fn YearFiles.end_change(self) { @folder.files.remove(@name(unfinished_mark)) }
 
 spec fn YearFiles.is_marked(self) -> Bool {
   YearFiles.begin_change(self) returned _ and YearFiles.end_change never called
 }
 
-spec fn is_synced(path: Path) -> Bool {
+spec fn is_synced(full_name: Str) -> Bool {
   io.File.write_at never failed
     and io.File.sync never failed
-    and any io.File.sync(file) returned _ { file.name == path.display() }
+    and any io.File.sync(file) returned _ { file.name == full_name }
 }
 
 // After a kill or a failed sync, bytes that never reached the disk can still read back from the
 // page cache, and syncing again may not save them. Only the mark shows that.
 fn YearFiles.is_unsafe_to_write(self, block_numbers: [Int]) -> Bool {
   claim never uses files except [files.read]
-  claim if succeeds and not result { io.exists(@path(unfinished_mark)) returned false }
+  claim if succeeds and not result {
+    io.Folder.exists(path: @name(unfinished_mark)) returned false
+  }
+
   claim every contents: Stored {
     if succeeds and not result and @hold(contents) {
       every number in block_numbers { contents.is_block_at_rest(@year, number) }
     }
   }
 
-  if io.exists(@path(unfinished_mark)) { return true }
+  if @folder.files.exists(@name(unfinished_mark)) { return true }
   reader = @reader()
   block_numbers.any(number => not reader.is_block_at_rest(number))
 }
@@ -394,13 +399,13 @@ fn YearFiles.write_both(self, blocks: [Block]) {
 
 fn YearFiles.write_side(self, side: Side, blocks: [Block]) {
   claim before io.File.write_at(_, _, _) { io.File.sync never called }
-  claim if succeeds { is_synced(@path(side.name)) }
-  claim before io.open_to_write(_, create, durable) { create and durable }
+  claim if succeeds { is_synced(@folder.files.name_of(@file_of(side))) }
+  claim before io.Folder.open_to_write(_, _, create, _, durable) { create and durable }
 
   // It writes each of these blocks in its place, and nothing else.
-  claim never uses files except [io.open_to_write, io.File.write_at, io.File.sync]
+  claim never uses files except [io.Folder.open_to_write, io.File.write_at, io.File.sync]
   claim before io.File.write_at(file, at, bytes) {
-    file.name == @path(side.name).display()
+    file.name == @folder.files.name_of(@file_of(side))
       and any block in blocks { at == 4096 * block.number and bytes == block.bytes }
   }
 
@@ -410,7 +415,7 @@ fn YearFiles.write_side(self, side: Side, blocks: [Block]) {
     }
   }
 
-  file = io.open_to_write(@path(side.name))
+  file = @folder.files.open_to_write(@file_of(side))
   for block in blocks { file.write_at(block.number * block_size, block.bytes) }
   file.sync()
 }
@@ -458,37 +463,37 @@ fn YearFiles.replace(self, side: Side) {
   // Only the draft is removed or written.
   claim never uses files except [
     files.read,
-    io.remove,
-    io.create_new,
+    io.Folder.remove,
+    io.Folder.create_new,
     io.File.write_at,
     io.File.sync,
-    io.rename,
+    io.Folder.rename,
   ]
-  claim before io.remove(removed, _) { removed == @path("draft") }
+  claim before io.Folder.remove(_, removed, _) { removed == @name("draft") }
   claim before io.File.write_at(file, _, _) {
-    file.name == @path("draft").display() and io.File.sync never called
+    file.name == @folder.files.name_of(@name("draft")) and io.File.sync never called
   }
 
   // All of it is on the disk before it replaces the old file.
-  claim before io.rename(from, to, _) {
-    from == @path("draft") and to == @path(side.name) and is_synced(from)
+  claim before io.Folder.rename(_, from, to, _, _) {
+    from == @name("draft") and to == @file_of(side) and is_synced(@folder.files.name_of(from))
   }
 
-  claim if succeeds { io.rename(durable: true) returned _ }
+  claim if succeeds { io.Folder.rename(durable: true) returned _ }
 
   // A draft may have taken all the room on the disk, so it isn't left behind after a failure.
-  claim after io.create_new(created, _) returned _ {
-    io.rename(created) returned _ or io.remove(created) called
+  claim after io.Folder.create_new(_, created, _, _, _) returned _ {
+    io.Folder.rename(from: created) returned _ or io.Folder.remove(path: created) called
   }
 
-  draft_path = @path("draft")
-  io.remove(draft_path)
-  draft = io.create_new(draft_path, replacing: @path(side.name))
+  draft_name = @name("draft")
+  @folder.files.remove(draft_name)
+  draft = @folder.files.create_new(draft_name, replacing: @file_of(side))
   {
     @copy_days_to(take draft)
-    io.rename(draft_path, @path(side.name))
+    @folder.files.rename(draft_name, @file_of(side))
   } catch e {
-    io.remove(draft_path) catch _ {}  // The first failure is the one to report.
+    @folder.files.remove(draft_name) catch _ {}  // The first failure is the one to report.
     fail e
   }
 }

@@ -2,15 +2,26 @@ import system { FakeDisk }
 
 with Fs, Disk, FileInfo, FileControl = FakeDisk.new()
 
-fn year() -> YearFiles { YearFiles { folder: ".", year: 2026 } }
+// The folder is opened for each step, since a power cut closes it.
+fn in_year<T: Owned, E>(year: Year = 2026, step: fn(YearFiles) -> T fails E) -> T {
+  folder = folders.lock_to_edit(".")
+  step(YearFiles { folder, year })
+}
+
+fn days(start: CellIndex, count: Size) -> List<Day> {
+  in_year(files => files.reader().days(start, count))
+}
+
+fn needs_repair() -> Bool { in_year(files => files.needs_repair()) }
+fn repair() { in_year(files => files.repair()) }
 
 fn record(reports: [(CellIndex, Amount)]) -> Receipt {
   var receipt = Receipt {}
-  year().record(Map.of_pairs(reports), 1, edit receipt)
+  in_year(files => files.record(Map.of_pairs(reports), 1, edit receipt))
   receipt
 }
 
-fn day_at(index: CellIndex) -> Day { year().reader().days(index, 1)[0] }
+fn day_at(index: CellIndex) -> Day { days(index, 1)[0] }
 
 test "a year with no files was never reported" { expect day_at(5) == :never_reported }
 
@@ -20,8 +31,7 @@ test "late and corrected readings go to their own cells, and outlast a power cut
     == Receipt { new: 1, corrected: 1, confirmed: 1 }
   Disk.restart(0)
 
-  expect year().reader().days(254, 4).map(day => day.amount())
-    == [none, Amount.mm(1), Amount.mm(5.4), none]
+  expect days(254, 4).map(day => day.amount()) == [none, Amount.mm(1), Amount.mm(5.4), none]
   expect day_at(900).amount() == Amount.mm(0)
   expect day_at(each(0, 600, 901, 5000)) == :never_reported
   expect Fs.files["2026.first"] == Fs.files["2026.second"]
@@ -31,8 +41,7 @@ test "a trace and a zero correct each other" {
   _ = record([(1, :trace), (2, :trace), (3, :mm(0))])
   expect record([(1, :trace), (2, :mm(0)), (3, :trace), (4, :trace)])
     == Receipt { new: 1, corrected: 2, confirmed: 1 }
-  expect year().reader().days(1, 4).filter_map(day => day.amount())
-    == [:trace, :mm(0), :trace, :trace]
+  expect days(1, 4).filter_map(day => day.amount()) == [:trace, :mm(0), :trace, :trace]
 }
 
 test "either file is enough to read from" {
@@ -47,7 +56,7 @@ test "another year's files are damaged, and not readings" {
   _ = record([(3, :mm(0))])
   io.rename("2026.first", "2025.first")
   io.rename("2026.second", "2025.second")
-  expect YearFiles { folder: ".", year: 2025 }.reader().days(3, 1) == [:damaged]
+  expect in_year(2025, files => files.reader().days(3, 1)) == [:damaged]
 }
 
 fn spoil(name: Str, index: CellIndex) {
@@ -58,15 +67,15 @@ fn spoil(name: Str, index: CellIndex) {
 
 test "a repair restores both copies, and remembers what was damaged or fell back" {
   _ = record([(1, :mm(1)), (2, :mm(2)), (3, :mm(3)), (900, :mm(0))])
-  expect not year().needs_repair()
+  expect not needs_repair()
   for index in [1, 3] { spoil("2026.first", index) }
   for index in [2, 3] { spoil("2026.second", index) }
-  before = year().reader().days(0, 1000)
+  before = days(0, 1000)
   expect before[1] is :measured(reading) and reading.is_fallback and before[3] == :damaged
-  expect year().needs_repair()
+  expect needs_repair()
 
-  year().repair()
-  expect year().reader().days(0, 1000) == before and not year().needs_repair()
+  repair()
+  expect days(0, 1000) == before and not needs_repair()
   expect Fs.files["2026.first"] == Fs.files["2026.second"] and Fs.files.size == 2
 }
 
@@ -81,17 +90,17 @@ test "wherever the files are cut, a repair keeps each reading that either still 
   _ = record(List.filled_by(count, index => (CellIndex(index), Amount.mm(7))))
   Fs.files["2026.first"].truncate(first_size)
   Fs.files["2026.second"].truncate(second_size)
-  if year().needs_repair() { year().repair() }
+  if needs_repair() { repair() }
 
   io.remove("./2026.{each("first", "second")}")
   kept = max(first_size, second_size) / cell.size
-  expect year().reader().days(0, kept).all(day => day.amount() == Amount.mm(7))
+  expect days(0, kept).all(day => day.amount() == Amount.mm(7))
 }
 
 test "a repair that runs out of room gives that room back" {
   _ = record([(1, :mm(1)), (300, :mm(2)), (600, :mm(3))])
   Fs.free_bytes = 2 * block_size
-  expect year().repair() fails io.Error { reason: :full, .. }
+  expect repair() fails io.Error { reason: :full, .. }
   expect Fs.free_bytes == 2 * block_size
 }
 
@@ -127,7 +136,7 @@ test "a reading that's sent again after a failed sync reaches the disk" {
   Disk.restart(0)
   expect day_at(1).amount() == Amount.mm(2)
     and day_at(900).amount() == Amount.mm(3)
-    and not year().needs_repair()
+    and not needs_repair()
 }
 
 type Step = Int where 0 <= it < 30
