@@ -1581,3 +1581,33 @@ fn state_of(folder: Str) -> Text {
 
   state
 }
+
+test "after many quick runs and a lost count, an old file doesn't undo a reading" with scenarios {
+  (is_count_garbled, are_cells_garbled) = (each(false, true), each(false, true))
+  day = "--station Lonavala --from 2026-01-01 --to 2026-01-01"
+  with_archive(() => {
+    for _ in 0..100 { record_series("Lonavala", "2026-01-01", "0") }
+    backup = backup_of("2026.first")
+    if is_count_garbled {
+      write_file("archive/revision", "rot")
+    } else {
+      scenarios.remove_file("archive/revision")
+    }
+
+    for side in ["first", "second"] {
+      if are_cells_garbled {
+        overwrite(side, 1, 1, 7)
+      } else {
+        scenarios.remove_file("archive/2026.{side}")
+      }
+    }
+
+    scenarios.move_clock(2s)
+    record_series("Lonavala", "2026-01-01", "40")
+    write_file("archive/2026.first", backup)
+    expect rows_of("show {day}") == ["Lonavala,2026-01-01,fallback,40.0"]
+    expect rain("repair") == "repaired 2026\n"
+    expect rows_of("show {day}") == ["Lonavala,2026-01-01,fallback,40.0"]
+    expect rows_of("requests {day}") == ["Lonavala,2026-01-01,2026-01-01,1,fallback"]
+  })
+}
