@@ -62,8 +62,8 @@
 - The archive has to survive one old file beside a current twin, and no more. With no current copy of
   a day left, the backup's reading counts as measured, unless its twin has a repair's mark of damage.
   With no current register, a lost move or a lost station that has no readings goes unnoticed.
-- If the file `revision` is lost, damaged or out of date, `record` carries on, and relies on the clock
-  to put its readings after those in any backup.
+- If the file `revision` is lost, damaged or out of date, `record` carries on and says nothing. Its
+  readings have to outrank any backup's after one loss of that file, even after ten thousand quick runs.
 - A damaged day is requested until it's sent again. After a `repair`, it no longer fails `check`, and
   a reading that turns up in just one of its files, from a backup or an interrupted `record`, is a
   fallback.

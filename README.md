@@ -165,6 +165,9 @@ archive. Let such commands finish before you empty the old folder.
 
 A cell also has a revision, which says which of two intact copies is the later. Each run of `record`
 takes the next one from the file `revision`, so they keep rising even for a day that lost both cells.
+The count never falls behind the clock's seconds. A `record` that finds no intact count, as an archive's
+first does, sets that clock a day ahead for good, which skips 86,400 revisions. The file `restarts` says
+how often that has happened. Back it up with the rest.
 
 With 5,000 stations and six years, a day's readings took 0.4 s to record, and totals or spells for
 the whole archive about a second. Loading all 10.6 million readings at once took 7 s and 1.3 GB.
@@ -192,7 +195,10 @@ These rules have three limits:
 - They need one of the day's cells to be intact and up to date. If the first file is from a backup and
   the second is lost or damaged, the backup's amount can show as `measured`.
 - A new reading is only sure to outrank a backup if the `revision` file was intact and up to date.
-  Otherwise `record` goes by the clock, and a backup made after many quick runs can undo the reading.
+  Skipping a day's revisions when it's lost or garbled is only tested, and a backup can still undo the
+  reading if the count had got 86,400 ahead of the clock, as after that many quick runs, or if the clock
+  was set back. If `revision` is replaced by an old copy, or `restarts` is lost with it, `record` has
+  only the clock to go by, and a backup made after a few quick runs is enough.
 
 **Writing**
 - A command opens and locks one folder at most, and reads and writes the archive's files only through

@@ -44,7 +44,15 @@ fn is_still_at(files: io.Folder, path: Path) -> Bool {
 pub fn Locked.resolve(self, name: Str) -> Text { @link_targets.get(name) else name }
 
 pub fn Locked.read_if_present(self, name: Str) -> List<u8>? {
+  claim if succeeds {
+    every io.Folder.read(_, _, _) returned bytes { result == bytes }
+  }
+
   @files.read(@resolve(name)) catch io.Error { reason: :missing, .. } { return none }
 }
 
-pub fn Locked.save(self, name: Str, bytes: [u8]) { @files.save(@resolve(name), bytes) }
+pub fn Locked.save(self, name: Str, bytes: [u8]) {
+  claim if succeeds { io.Folder.save(data: bytes, durable: true) returned _ }
+
+  @files.save(@resolve(name), bytes)
+}

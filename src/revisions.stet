@@ -6,6 +6,13 @@ import io
 import ./folders { Locked }
 import ./pair { OutOfRevisions }
 
+const count_name = "revision"
+const restarts_name = "restarts"
+
+// Runs that come faster than one a second take the count ahead of the clock. So each time the count
+// has to start again, the archive's clock is set forward by this much, for good.
+const skip_per_restart = 24h
+
 const start_of_2020 = Moment.from_seconds(1_577_836_800)
 
 // However far ahead the clock is, half of the revisions are left to count with.
@@ -25,7 +32,7 @@ fn following(last: u32?, now: Moment) -> u32 {
 // With a seed of 0, a file of 0xff bytes would pass, and leave no revision to give out.
 fn checksum_of(revision: u32) -> u32 { crc.crc32c(1, revision.le_bytes()) }
 
-// The file has the last revision that was given out, and then its CRC-32C.
+// Each file has its number, and then that number's CRC-32C.
 fn encode(revision: u32) -> [u8; 8] {
   claim decode(result) == revision
 
@@ -37,20 +44,33 @@ fn decode(saved: [u8]) -> u32? {
   if saved.le32(4) == checksum_of(revision) { revision } else { none }
 }
 
+fn load(folder: Locked, name: Str) -> u32? { decode(try folder.read_if_present(name)) }
+
 // Returns a revision above the last that was given out, once the disk has a note of it.
 pub fn reserve(folder: Locked) -> u32 {
   claim if succeeds {
-    every io.Folder.read(_, _, _) returned saved { result > (decode(saved) else 0) }
+    every Locked.read_if_present(_, name) returned found {
+      if name == count_name and found is some(saved) { result > (decode(saved) else 0) }
+    }
   }
 
   claim if succeeds {
-    any io.Folder.save(_, _, saved, _, durable) returned _ { decode(saved) == result and durable }
+    any Locked.save(_, name, saved) returned _ { name == count_name and decode(saved) == result }
   }
 
-  claim before io.Folder.save(_, target, _, _, _) { io.Folder.read(path: target) called }
+  claim before Locked.save(_, target, _) { Locked.read_if_present(name: target) called }
 
-  saved = folder.read_if_present("revision") else List<u8>()
-  revision = following(decode(saved), Clock.now())
-  folder.save("revision", encode(revision))
+  last = load(folder, count_name)
+  var restarts = load(folder, restarts_name) else 0
+
+  // An archive that has lost its count and its years looks just like a new one, so the first run
+  // is a restart too.
+  if last is none {
+    restarts = restarts.checked_add(1) else fail OutOfRevisions {}
+    folder.save(restarts_name, encode(restarts))
+  }
+
+  revision = following(last, Clock.now() + skip_per_restart * restarts)
+  folder.save(count_name, encode(revision))
   revision
 }
