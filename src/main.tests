@@ -98,7 +98,7 @@ test "joiners are allowed in a name, and a byte-order mark before the header" wi
 }
 
 test "a list that's refused creates no archive" with scenarios {
-  rows = each("Khed,Pune\nKhed,Ratnagiri", "Wai,Satara\u{a0}")
+  rows = each("Khed,Pune\nKhed,Ratnagiri", "Wai,Satara\u{a0}", "station,district")
   scenarios.run(main, autostart: false, () => {
     without_folder = refusal("stations")
     _ = refusal("register", "station,district\n{rows}\n")
@@ -1609,5 +1609,35 @@ test "after many quick runs and a lost count, an old file doesn't undo a reading
     expect rain("repair") == "repaired 2026\n"
     expect rows_of("show {day}") == ["Lonavala,2026-01-01,fallback,40.0"]
     expect rows_of("requests {day}") == ["Lonavala,2026-01-01,2026-01-01,1,fallback"]
+  })
+}
+
+const like_a_header = "is a column's name, so this line looks like a header"
+
+test "the header of a second list isn't registered" with scenarios {
+  with_archive(() => {
+    expect clean_refusal(
+      "register",
+      "station,district\nPatan,Satara\nstation,district\nBhor,Pune\n",
+    ) == "line 3: station: station {like_a_header}"
+    expect clean_refusal(
+      "register",
+      "station,district\nWai,Satara\n\n DISTRICT ,STATION\nPune,Bhor\n",
+    ) == "line 4: station: DISTRICT {like_a_header}"
+    expect rain("register", "station,district\nStation Road,District\nDistricts,station\n")
+      == "2 added, 0 moved, 0 unchanged\n"
+  })
+}
+
+test "a station with a column's name that an archive already has keeps working" with scenarios {
+  var earlier = stations.Register.new()
+  _ = earlier.put(stations.Station { name: "station", district: "district" })
+  with_archive(() => {
+    for side in ["first", "second"] { write_file("archive/stations.{side}", earlier.encode()) }
+    expect rain("register", "station,district\nstation,Pune\n") == "0 added, 1 moved, 0 unchanged\n"
+    record_series("station", "2026-07-01", "40")
+    expect rows_of("show --from 2026-07-01 --to 2026-07-01") == ["station,2026-07-01,measured,40.0"]
+    expect clean_refusal("register", "station,district\nStation,Pune\n")
+      == "line 2: station: Station {like_a_header}"
   })
 }
