@@ -101,6 +101,13 @@ pub fn register_stations(path: Path, list: [listing.Entry]) -> List<stations.Cha
     }
   }
 
+  // No header becomes a station, whatever its capitals or the order of its two columns.
+  claim before save_register(_, saved) {
+    every name, _ in saved.districts {
+      not listing.is_heading(name) or any load_register(_) returned had { had.districts.has(name) }
+    }
+  }
+
   // A list that's refused leaves no new folder behind.
   if not io.exists(path) { listing.refuse_mix_ups(list, Register.new()) }
 

@@ -95,3 +95,8 @@ pub spec fn is_plain(name: Str) -> Bool {
     Int(c) != 0x200b and Int(c) != 0xfeff and (Int(c) < 0x80 or not c.is_space())
   }
 }
+
+// The reader would take this for the name of one of a list's columns.
+pub spec fn is_heading(name: Str) -> Bool {
+  name.equals_no_case_ascii("station") or name.equals_no_case_ascii("district")
+}
