@@ -71,7 +71,8 @@ found. Such a spell may be longer still than its `longest`. `fallback` is the nu
 also refuses a new name that holds white space beyond ASCII, such as a no-break space, or U+200B or
 U+FEFF. The joiners U+200C and U+200D are allowed, and names that an archive already has keep working.
 Other names that look alike count as different, since names are compared exactly, apart from spaces
-around them in a CSV.
+around them in a CSV. A new station can't be called just `station` or `district`, in any mix of
+capitals, since that's the header of a second list. Here too, one that an archive has keeps working.
 
 ## Traces
 For rain that was too little to measure, write `T`, `Tr` or `trace` under `mm`, in any mix of capitals.
@@ -224,7 +225,8 @@ So is joining the steps up: that `record` takes each line to its year and cell, 
 - Adding or moving a station leaves every station its cells, and every other its district.
 - The register that's saved has each station of the list in the district that the list gives, so no
   list that gives a station two districts is saved.
-- `register` saves no new name that holds white space beyond ASCII, U+200B or U+FEFF.
+- `register` saves no new name that holds white space beyond ASCII, U+200B or U+FEFF, and no new station
+  called `station` or `district`.
 - The register that's loaded is as new as either intact copy, and has all of their stations in the
   same order.
 - No day is reported, and the register isn't changed or saved, until the check for lost stations has

@@ -30,6 +30,7 @@ fn read_name(line: Int, column: Str, text: Str) -> Name {
 pub fn refuse_mix_ups(list: [Entry], register: Register) {
   // This comes first, since it explains why two districts that look the same differ.
   refuse_new_odd_names(list, register)
+  refuse_headers(list, register)
   refuse_two_districts(list)
 }
 
@@ -60,6 +61,22 @@ fn refuse_odd_space(line: Int, column: Str, name: Str) {
         line,
         "{column}: holds {code}, which looks like a space or like nothing",
       )
+    }
+  }
+}
+
+// Lists that are joined together have a header in the middle, and a station can never be removed.
+fn refuse_headers(list: [Entry], register: Register) {
+  claim succeeds == every entry in list {
+    not is_heading(entry.station.name) or register.districts.has(entry.station.name)
+  }
+
+  for entry in list {
+    name = entry.station.name
+    if ["station", "district"].any(column => name.equals_no_case_ascii(column))
+        and not register.districts.has(name) {
+      reason = "station: {name} is a column's name, so this line looks like a header"
+      fail BadInput.bad_line(entry.line, reason)
     }
   }
 }
