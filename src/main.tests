@@ -1641,3 +1641,40 @@ test "a station with a column's name that an archive already has keeps working" 
       == "line 2: station: Station {like_a_header}"
   })
 }
+
+test "sheets with remarks and districts are taken whole or not at all" with scenarios {
+  scenarios.run(main, autostart: false, () => {
+    expect rain(
+      "register",
+      """
+        station,district,remarks
+        Karad,Satara,"by the school, east side"
+        Wai,Satara,
+        Station Road,Pune,"5"" funnel"
+
+        """,
+    ) == "3 added, 0 moved, 0 unchanged\n"
+    sheet = [
+      "station, District ,date,mm,remarks",
+      "Karad, Satara ,2026-07-01,40,\"heavy, with wind\"",
+      "Wai,,2026-07-01,0,\"\"\"\"",
+      "Station Road,Pune,2026-07-01,T,\n",
+    ]
+    expect rain("record", sheet.join("\n")) == "3 new, 0 corrected, 0 confirmed\n"
+
+    dittos = "Karad,2026-07-02,7,late\nKarad,2026-07-01,41,\"\nWai,2026-07-01,35,\"\n"
+    namesake = "Wai,Satara,2026-07-02,3\nKarad,Bidar,2026-07-01,0\nKarad,Satara,2026-07-01,42\n"
+    turned = "Patan,Satara\nKoregaon,Satara\nDISTRICT,STATION\nPune,Bhor\n"
+    expect clean_refusal("record", "station,date,mm,remarks\n{dittos}").starts_with("line 3: ")
+    expect clean_refusal("record", "station,district,date,mm\n{namesake}").starts_with("line 3: ")
+    expect clean_refusal("register", "station,district\n{turned}").starts_with("line 4: ")
+    expect rows_of("show --from 2026-07-01 --to 2026-07-02") == [
+      "Karad,2026-07-01,measured,40.0",
+      "Karad,2026-07-02,never_reported,",
+      "Wai,2026-07-01,measured,0.0",
+      "Wai,2026-07-02,never_reported,",
+      "Station Road,2026-07-01,measured,T",
+      "Station Road,2026-07-02,never_reported,",
+    ]
+  })
+}
