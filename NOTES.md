@@ -1,9 +1,9 @@
 # Notes
 
 ## Open questions
-- May a bulletin's row say `no_rain` if a gauge had a trace? It's taken not to. A trace counts as
-  0.0 mm, but it says that rain fell, so it isn't the true zero that rule 9 asks for. The row gets the
-  category of any other depth that rounds to 0.0, which is `large_deficient` or `no_normal`.
+- Should `register` also refuse a line whose district is called `station` or `district`? It's taken
+  not to, since only a station's name was asked for. So a second header still gets through if it has
+  another column, such as `remarks`, where the first has `station`.
 
 ## Rules that must always hold
 1. A hole or a damaged cell never counts as a dry day, and a true zero always does.
@@ -35,6 +35,7 @@
 - A dry day is one measured at 0.0 mm or a trace, unless `--dry-below` says otherwise.
 - A stretch of missing days with no dry reading in it is no spell.
 - A district's total is the sum over its gauges.
+- A bulletin's row that has a trace and a depth of 0.0 is `large_deficient` or `no_normal`.
 - A fallback doesn't make a bulletin's row `provisional` if it's on a day that isn't covered, or behind
   a normal that isn't printed. Holes in the base years don't make a row an `estimate`.
 - A fallback that's only behind the normal makes a row `provisional`, and leaves its category as it

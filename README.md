@@ -162,7 +162,8 @@ turns.
 
 A command opens the folder once, before it waits for the lock, and finishes there even if the folder is
 renamed or a link to it is switched. So after a switch, a `record` that was under way has gone to the old
-archive. Let such commands finish before you empty the old folder.
+archive. Let such commands finish before you empty the old folder. A switch just as a command starts
+can make it exit with 2, having changed nothing.
 
 A cell also has a revision, which says which of two intact copies is the later. Each run of `record`
 takes the next one from the file `revision`, so they keep rising even for a day that lost both cells.
@@ -171,7 +172,7 @@ first does, sets that clock a day ahead for good, which skips 86,400 revisions. 
 how often that has happened. Back it up with the rest.
 
 With 5,000 stations and six years, a day's readings took 0.4 s to record, and totals or spells for
-the whole archive about a second. Loading all 10.6 million readings at once took 7 s and 1.3 GB.
+the whole archive about a second. Loading all 10.6 million readings at once took 8 s and 1.6 GB.
 A week's spells took 0.15 s, since no year is read beyond the nearest wet day. With a hundred years of
 files and no wet day in any of them, it took 4 s. With 2,000 stations, a season's bulletin against
 thirty base years took 0.6 s, where `totals` over those years took 1.9 s.
@@ -202,8 +203,8 @@ These rules have three limits:
   only the clock to go by, and a backup made after a few quick runs is enough.
 
 **Writing**
-- A command opens and locks one folder at most, and reads and writes the archive's files only through
-  an open folder. That a switch of archives then does no harm is only tested.
+- A command opens an archive once at most, and reads and writes its files only through an open folder.
+  That the lock is on that folder, and that a switch of archives then does no harm, is only tested.
 - `record` rebuilds a year before it writes there, unless the year has no unfinished mark and the
   blocks to be written are the same in both files.
 - The unfinished mark is on the disk before a year's files are written or rebuilt, and is only removed
@@ -284,7 +285,7 @@ out or repeated is only tested.
 - The lock, switching archives at each step of a command, links among an archive's files, and that a
   report of up to 64 MiB doesn't hold up a writer while it waits to be read.
 - The files' names, what `record` and `check` print, the command line and all CSV, including how a
-  trace is spelled.
+  trace is spelled, and that each line is read as a line of its own.
 
 A reading's range, a name's form and the order of `--from` and `--to` are checked as they're read.
 Indexes and sums that the compiler can't prove safe are checked at run time.
