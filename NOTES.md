@@ -1,33 +1,29 @@
 # Notes
 
 ## Open questions
-- Should `register` also refuse a line whose district is called `station` or `district`? It's taken
-  not to, since only a station's name was asked for. So a second header still gets through if it has
-  another column, such as `remarks`, where the first has `station`.
+There are none.
 
 ## Rules that must always hold
-1. A hole or a damaged cell never counts as a dry day, and a true zero always does.
+1. A hole or a damaged cell never counts as a dry day, or as 0.0 in a bulletin's depth or normal. A true
+   zero is always a dry day.
 2. An interrupted correction leaves the old reading or the new one.
-3. A reading that the archive has accepted isn't lost in a later crash, or with one of its two copies.
-   A repair never loses a reading that either file holds as the day's latest.
+3. An accepted reading, whether a number or a trace, stays as it is until it's corrected, through a
+   crash, a repair or the loss of one of its two copies. A repair never loses a reading that either file
+   holds as the day's latest.
 4. Each dry spell is reported with its shortest and longest possible length, given the missing days.
    One with a wet day on each side has the same row in every period that lists it. One without is
-   marked in `open_end`, and may be longer still.
-5. A district's total has only measured rain in it, and isn't called exact if a day is missing.
-6. Every day that's missing or in doubt is requested again, and no other day is.
-7. A spell's row says 0 under `fallback` only if it rests on no fallback.
-8. A hole or a damaged cell never counts as 0.0 in a bulletin's depth or normal, and a departure
+   marked in `open_end`, and may be longer still. Its `fallback` is 0 only if it rests on no fallback.
+5. A district's total has only recorded rain in it, and isn't called exact if a day is missing.
+6. A trace adds nothing to any sum of rain, and is never taken for a missing day.
+7. Every day that's missing or in doubt is requested again, and no other day is.
+8. A bulletin's row says `no_rain` only if every gauge measured a true zero on every one of its days,
+   and `exact` only if none of its readings is missing and it rests on no fallback. Its departure
    compares the same days on both sides.
-9. A bulletin's row says `no_rain` only if every gauge measured a true zero on every one of its days,
-   and `exact` only if none of its readings is missing and it rests on no fallback.
-10. However a bulletin's period is cut, a district's rows have each day once, and their depths add up
-    to the whole period's.
-11. An accepted trace stays a trace until it's corrected, through a crash, a repair or the loss of one
-    copy.
-12. A trace adds nothing to any sum of rain, and is never taken for a missing day.
-13. An accepted input had each of its lines read as a line of its own, and a refused one changes nothing.
-14. No reading is stored for a station outside the district that its line gives.
-15. A command reads and changes only the one archive that it locked.
+9. However a bulletin's period is cut, a district's rows have each day once, and their depths add up
+   to the whole period's.
+10. An accepted input had each of its lines read as a line of its own, and a refused one changes nothing.
+11. No reading is stored for a station outside the district that its line gives.
+12. A command reads and changes only the one archive that it locked.
 
 ## Other rules
 - A reading is a trace, or 0 to 6553.5 mm in tenths. A blank or a code such as -99.9 is refused.
@@ -35,11 +31,8 @@
 - A dry day is one measured at 0.0 mm or a trace, unless `--dry-below` says otherwise.
 - A stretch of missing days with no dry reading in it is no spell.
 - A district's total is the sum over its gauges.
-- A bulletin's row that has a trace and a depth of 0.0 is `large_deficient` or `no_normal`.
-- A fallback doesn't make a bulletin's row `provisional` if it's on a day that isn't covered, or behind
-  a normal that isn't printed. Holes in the base years don't make a row an `estimate`.
-- A fallback that's only behind the normal makes a row `provisional`, and leaves its category as it
-  would be, even `no_rain`.
+- A bulletin's row can say `no_rain` even if a trace or a fallback is behind its normal. Holes in the
+  base years don't make a row an `estimate`.
 - A normal comes from the stations that are in the district now. Its base years may include the
   bulletin's own, and their readings of February 29 aren't used.
 - Stations have no opening or closing dates, so each owes a reading for every day that's asked about.
@@ -50,9 +43,11 @@
 - An interrupted `record` may have stored some of its readings and not others.
 - A station's name is new unless a station has it, and a district's unless a station is in it, when
   `register` starts. A list that's refused doesn't create the archive's folder.
+- A district may be called `station` or `district`.
 - Registering a known station under another district moves it there, with all of its history.
-- If the two copies of the register differ, the newer one counts, whichever file it's in. If neither
-  can have grown from the other, every command refuses to run until one is moved away.
+- If the two copies of the register differ, the one that has counted more changes is used, whichever
+  file it's in. That may be the older one, if the register was remade or came from the first build. If
+  neither can have grown from the other, every command refuses to run until one is moved away.
 - If the register has lost stations that have readings, only `stations` still runs, and `record` if
   the register's two copies are equal. Restore stations.first and stations.second, or make them by
   registering the same stations in the same order in a new folder. A name that `register` refuses as
@@ -60,9 +55,10 @@
 - A day whose two cells were both wiped to zeros reads as never reported.
 - If one of a year's files comes from a backup, the later reading of each day still counts. It's a
   fallback if only the second file has it.
-- The archive has to survive one old file beside a current twin, and no more. With no current copy of
-  a day left, the backup's reading counts as measured, unless its twin has a repair's mark of damage.
-  With no current register, a lost move or a lost station that has no readings goes unnoticed.
+- A year has to survive one old file beside a current twin, and no more. With no current copy of a day
+  left, the backup's reading counts as measured, unless its twin has a repair's mark of damage.
+- If an old copy of the register is used, a lost move or a lost station that has no readings goes
+  unnoticed.
 - If the file `revision` is lost, damaged or out of date, `record` carries on and says nothing. Its
   readings have to outrank any backup's after one loss of that file, even after ten thousand quick runs.
 - A damaged day is requested until it's sent again. After a `repair`, it no longer fails `check`, and
