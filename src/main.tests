@@ -9,28 +9,9 @@ import server/scenarios {
   CommandResult, check_all_or_nothing, check_concurrent, power_loss, read_file_bytes, run_command,
   write_file,
 }
-
-const three_stations = "station,district\nLonavala,Pune\nBaramati,Pune\nKarad,Satara\n"
-
-// Runs a command that has to succeed on the archive, and returns what it printed.
-fn rain(arguments: Str, input: Str = "") -> Text {
-  result = run_command("archive {arguments}", input: input)
-  expect result.stderr == "" and result.exit_code == 0
-  result.stdout
-}
-
-// Runs a command that has to fail, and returns its message.
-fn refusal(arguments: Str, input: [u8] = []) -> Text {
-  result = run_command("archive {arguments}", input: input)
-  expect result.exit_code == 2 and result.stdout == ""
-  result.stderr.trim().trim_prefix("rain: ")
-}
-
-fn with_archive(scene: fn()) {
-  scenarios.run(main, autostart: false, () => {
-    expect rain("register", three_stations) == "3 added, 0 moved, 0 unchanged\n"
-    scene()
-  })
+import ./scenes/helpers {
+  Twin, bytes_of, cells_of, date_of, files_in, rain, readings, record_series, refusal, rows_of,
+  three_stations, with_archive, with_no_archive, write_twins,
 }
 
 test "stations are added and moved, and keep their order" with scenarios {
@@ -99,7 +80,7 @@ test "joiners are allowed in a name, and a byte-order mark before the header" wi
 
 test "a list that's refused creates no archive" with scenarios {
   rows = each("Khed,Pune\nKhed,Ratnagiri", "Wai,Satara\u{a0}", "station,district")
-  scenarios.run(main, autostart: false, () => {
+  with_no_archive(() => {
     without_folder = refusal("stations")
     _ = refusal("register", "station,district\n{rows}\n")
     expect refusal("stations") == without_folder
@@ -112,7 +93,7 @@ test "names with odd spaces that an archive already has keep working" with scena
     "ac24ee14826a008eb9644357616948536174617261c2a04742686f72e2808b4450756e6502"
   ) else panic("that's hex")
   with_archive(() => {
-    for side in ["first", "second"] { write_file("archive/stations.{side}", saved) }
+    write_twins("stations", saved)
     expect rows_of("stations") == ["Wai,{satara}", "{bhor},Pune"]
     expect rain("register", "station,district\nWai,Satara\nPatan,{satara}\n{bhor},{satara}\n")
       == "1 added, 2 moved, 0 unchanged\n"
@@ -154,14 +135,9 @@ test "two registrations at once are both kept" with scenarios {
   )
 }
 
-fn readings(rows: [Str]) -> Text { "station,date,mm\n{rows.join("\n")}\n" }
-
-// Runs a report, and returns its rows without the header.
-fn rows_of(arguments: Str) -> List<Text> { rain(arguments).lines()[1..].map(line => Text(line)) }
-
 // Fills some of Lonavala's cells with a byte, from this day of January 2026 on.
 fn overwrite(side: Str, day: Size, count: Size, byte: u8) {
-  var bytes = read_file_bytes("archive/2026.{side}") else panic("the year has readings")
+  var bytes = bytes_of("2026.{side}")
   bytes[(day - 1) * 16..(day - 1 + count) * 16].fill(byte)
   write_file("archive/2026.{side}", bytes)
 }
@@ -241,7 +217,7 @@ test "what's neither a trace nor a reading is refused, with the reason" with sce
 }
 
 test "a trace is corrected like any reading, and counts as 0.0 in the reports" with scenarios {
-  scenarios.run(main, autostart: false, () => {
+  with_no_archive(() => {
     _ = rain("register", "station,district\nKarad,Satara\nWai,Satara\n")
     sheet = [
       "Karad,2026-07-01,12",
@@ -333,17 +309,6 @@ test "a recording and another command act as if one ran after the other" with sc
   )
 }
 
-// Records a station's readings from this date on. A `-` skips a day.
-fn record_series(station: Str, from: Str, amounts: Str) {
-  var date = Date.parse(from) else panic("that's a date"), input = "station,date,mm\n"
-  for mm in amounts.words() {
-    if mm != "-" { input += "{station},{date},{mm}\n" }
-    date = date.plus_days(1) else panic("the date is far from the last")
-  }
-
-  _ = rain("record", input)
-}
-
 test "a spell runs over the new year, and says where no wet day ends it" with scenarios {
   with_archive(() => {
     record_series("Karad", "2025-12-28", "0 9 0 0 0 - 0 2.4 0")
@@ -372,7 +337,7 @@ test "a week's report has the whole of a drought that began before it" with scen
 test "a spell says that it rests on a torn correction" with scenarios {
   with_archive(() => {
     record_series("Lonavala", "2026-06-09", "8 {"0 ".repeat(24)} 15")
-    uncorrected = backup_of("2026.second")
+    uncorrected = bytes_of("2026.second")
     record_series("Lonavala", "2026-06-21", "40")
     write_file("archive/2026.second", uncorrected)
     overwrite("first", date_of("2026-06-21").day_of_year(), 1, 7)
@@ -382,7 +347,7 @@ test "a spell says that it rests on a torn correction" with scenarios {
 }
 
 test "a season's spells, before and after a repair" with scenarios {
-  scenarios.run(main, autostart: false, () => {
+  with_no_archive(() => {
     expect rain("register", "station,district\nKarad,Satara\nWai,Satara\nBhor,Pune\nWai,Satara\n")
       == "3 added, 0 moved, 1 unchanged\n"
     record_series("Karad", "2026-06-26", "12 0 - 0 0 0 1.5 0 0 0 - 30")
@@ -494,7 +459,7 @@ test "a repair remakes an emptied file, and the next recording keeps its reading
     record_series("Karad", "2025-07-01", "0 40")
     write_file("archive/{emptied}", "")
     expect rain("repair") == "repaired 2025\n"
-    expect read_file_bytes("archive/2025.first") == read_file_bytes("archive/2025.second")
+    expect bytes_of("2025.first") == bytes_of("2025.second")
 
     record_series("Karad", "2025-07-03", "7")
     expect rows_of("show --station Karad --from 2025-07-01 --to 2025-07-03") == [
@@ -604,17 +569,13 @@ test "an interrupted batch leaves each day old or new, and sending it again fini
 
 test "a new station doesn't inherit the readings of one that an old register lacks" with scenarios {
   with_archive(() => {
-    backup = read_file_bytes("archive/stations.first") else panic("there's a register")
+    backup = bytes_of("stations.first")
     _ = rain("register", "station,district\nWai,Satara\n")
     record_series("Wai", "2026-12-31", "0")
-    for side in ["first", "second"] { write_file("archive/stations.{side}", backup) }
+    write_twins("stations", backup)
     expect refusal("register", "station,district\nBhor,Pune\n")
       == "there are readings from stations that the register has lost, so restore it first"
   })
-}
-
-fn backup_of(name: Str) -> List<u8> {
-  read_file_bytes("archive/{name}") else panic("the archive has that file")
 }
 
 test "an older copy of the register loses no station, even in a repair" with scenarios {
@@ -625,9 +586,9 @@ test "an older copy of the register loses no station, even in a repair" with sce
     ("record", "station,date,mm\nWai,2026-01-02,0\n"),
   )
   with_archive(() => {
-    backup = backup_of(stale)
+    backup = bytes_of(stale)
     _ = rain("register", "station,district\nWai,Satara\n")
-    current = backup_of(stale)
+    current = bytes_of(stale)
     _ = rain("record", readings(["Karad,2026-01-01,1", "Wai,2026-01-01,50"]))
     write_file("archive/{stale}", backup)
     expect rows_of("totals --district Satara --from 2026-01-01 --to 2026-01-01")
@@ -635,14 +596,14 @@ test "an older copy of the register loses no station, even in a repair" with sce
     expect run_command("archive check").stderr == "rain: repair is needed for the register\n"
 
     _ = rain(command, input)
-    expect backup_of("stations.first") == current and backup_of("stations.second") == current
+    expect bytes_of("stations.first") == current and bytes_of("stations.second") == current
   })
 }
 
 test "an older copy of the register doesn't move a station back" with scenarios {
   stale = each("stations.first", "stations.second")
   with_archive(() => {
-    backup = backup_of(stale)
+    backup = bytes_of(stale)
     _ = rain("register", "station,district\nKarad,Sangli\n")
     write_file("archive/{stale}", backup)
     expect rain("repair") == "repaired the register\n"
@@ -653,10 +614,10 @@ test "an older copy of the register doesn't move a station back" with scenarios 
 test "registers that give the same cells to different stations are refused" with scenarios {
   wrong = each("stations.first", "stations.second")
   with_archive(() => {
-    original = backup_of(wrong)
+    original = bytes_of(wrong)
     _ = rain("register", "station,district\nBhor,Pune\n")
-    abandoned = backup_of(wrong)
-    for side in ["first", "second"] { write_file("archive/stations.{side}", original) }
+    abandoned = bytes_of(wrong)
+    write_twins("stations", original)
     _ = rain("register", "station,district\nWai,Satara\n")
     write_file("archive/{wrong}", abandoned)
     for command in ["stations", "check", "repair", "register"] {
@@ -674,10 +635,10 @@ test "registers that have moved stations differently are refused" with scenarios
   wrong = each("stations.first", "stations.second")
   abandoned_changes = each("Karad,Sangli", "Lonavala,Raigad\nWai,Satara")
   with_archive(() => {
-    original = backup_of(wrong)
+    original = bytes_of(wrong)
     _ = rain("register", "station,district\n{abandoned_changes}\n")
-    abandoned = backup_of(wrong)
-    for side in ["first", "second"] { write_file("archive/stations.{side}", original) }
+    abandoned = bytes_of(wrong)
+    write_twins("stations", original)
     _ = rain("register", "station,district\nKarad,Pune\n")
     write_file("archive/{wrong}", abandoned)
     expect refusal("repair")
@@ -699,14 +660,14 @@ test "a register that lacks a station with readings is neither reported from nor
     "record",
   )
   with_archive(() => {
-    backup = backup_of("stations.first")
+    backup = bytes_of("stations.first")
     _ = rain("register", "station,district\nWai,Satara\n")
     _ = rain("record", readings(["Karad,2026-01-01,1", "Wai,2026-01-01,50"]))
     write_file("archive/stations.first", backup)
     write_file("archive/stations.second", "rot")
     expect refusal(command, readings(["Karad,2026-01-02,1"]))
       == "there are readings from stations that the register has lost, so restore it first"
-    expect backup_of("stations.second") == "rot".bytes
+    expect bytes_of("stations.second") == "rot".bytes
     expect rain("stations") == three_stations
   })
 }
@@ -714,7 +675,7 @@ test "a register that lacks a station with readings is neither reported from nor
 test "a register from before there were revisions needs no repair" with scenarios {
   saved = codec.from_hex("444a9a0a816a006241414144") else panic("that's hex")
   with_archive(() => {
-    for side in ["first", "second"] { write_file("archive/stations.{side}", saved) }
+    write_twins("stations", saved)
     expect rain("repair") == "nothing to repair\n"
     expect rows_of("stations") == ["A,D"]
   })
@@ -728,9 +689,9 @@ test "a stale file doesn't undo a reading that was sent after both cells were lo
   mishap = each(Mishap.all)
   with_archive(() => {
     record_series("Lonavala", "2026-01-01", "5")
-    old_count = backup_of("revision")
+    old_count = bytes_of("revision")
     record_series("Lonavala", "2026-01-01", "0")
-    backup = backup_of(stale)
+    backup = bytes_of(stale)
     for side in ["first", "second"] { overwrite(side, 1, 1, garbage) }
     match mishap {
       :no_mishap => {}
@@ -757,10 +718,10 @@ test "a reading that repeats a restored one isn't undone by a newer backup" with
   stale = each("2026.first", "2026.second")
   with_archive(() => {
     record_series("Lonavala", "2026-01-01", "40")
-    older = backup_of(stale)
+    older = bytes_of(stale)
     record_series("Lonavala", "2026-01-01", "0")
-    newer = backup_of(stale)
-    for side in ["first", "second"] { write_file("archive/2026.{side}", older) }
+    newer = bytes_of(stale)
+    write_twins("2026", older)
 
     record_series("Lonavala", "2026-01-01", "40")
     write_file("archive/{stale}", newer)
@@ -775,7 +736,7 @@ test "one old file doesn't turn a day that's known to be damaged into a measured
   stale = each("2026.first", "2026.second")
   with_archive(() => {
     record_series("Lonavala", "2026-01-01", "0")
-    backup = backup_of(stale)
+    backup = bytes_of(stale)
     record_series("Lonavala", "2026-01-01", "40")
     for side in ["first", "second"] { overwrite(side, 1, 1, 7) }
     expect rain("repair") == "repaired 2026\n"
@@ -803,10 +764,6 @@ fn lengths_by_trial(week: [Int?], day: Int) -> Text {
     })
     .sorted()
   "{lengths[0]},{lengths[lengths.size - 1]}"
-}
-
-fn cells_of(row: Str, first: Size, last: Size) -> Text {
-  row.split(',').list()[first..last + 1].join(",")
 }
 
 test "the reports match a plain model of one week" (events: List<Event>) with scenarios {
@@ -866,8 +823,6 @@ fn DayKind.shown(self) -> Text {
   if self is :trace | :trace_fallback { "T" } else { @mm.map(mm => "{mm}.0") else "" }
 }
 
-fn date_of(text: Str) -> Date { Date.parse(text) else panic("that's a date") }
-
 type Weeks = [[DayKind; 7]; 3]
 
 fn fill_gauge(gauge: Gauge, days: [DayKind], dates: [Date]) {
@@ -883,7 +838,7 @@ fn fill_gauge(gauge: Gauge, days: [DayKind], dates: [Date]) {
 
   _ = rain("record", input)
   for (name, offset) in to_garble {
-    var bytes = backup_of(name)
+    var bytes = bytes_of(name)
     bytes[offset] ^= 1
     write_file("archive/{name}", bytes)
   }
@@ -1015,7 +970,6 @@ test "spells match the model across dry, silent and absent years" (
   })
 }
 
-type Twin = first | second
 type FewDays = Int where 0 <= it < 2
 
 table FewAmounts | mm: Str {
@@ -1040,7 +994,7 @@ test "while one copy is current, each day has the last reading sent" (incidents:
     record_series("Lonavala", "2026-01-01", "9 9")
     var last_sent = ["9.0", "9.0"].map(mm => Text(mm)), backups = List<List<u8>>()
     for incident in incidents {
-      backups.push(backup_of("2026.first"))
+      backups.push(bytes_of("2026.first"))
 
       // A repair comes first, so that the other copy is current.
       if incident is :one_cell_garbled(_, _) | :one_file_restored(_, _) { _ = rain("repair") }
@@ -1056,10 +1010,7 @@ test "while one copy is current, each day has the last reading sent" (incidents:
           last_sent[at] = amount.mm
         }
         :restored_and_sent(choice) => {
-          for twin in Twin.all {
-            write_file("archive/2026.{twin.name}", backups[Int(choice) % backups.size])
-          }
-
+          write_twins("2026", backups[Int(choice) % backups.size])
           record_series("Lonavala", "2026-01-01", "9 9")
           last_sent = ["9.0", "9.0"]
         }
@@ -1076,7 +1027,7 @@ test "while one copy is current, each day has the last reading sent" (incidents:
 
 // Satara has three stations, Pune one and Sangli two, of which Jath never reports.
 fn with_monsoon(scene: fn()) {
-  scenarios.run(main, autostart: false, () => {
+  with_no_archive(() => {
     list = "Karad,Satara\nBhor,Pune\nWai,Satara\nPatan,Satara\nMiraj,Sangli\nJath,Sangli\n"
     _ = rain("register", "station,district\n{list}")
     record_series("Karad", "2026-06-28", "10 0.1 40 0 0")
@@ -1351,7 +1302,7 @@ fn fill_at_random(edit rng: random.Rng, dates: [Date]) -> ModelArchive {
 
   _ = rain("record", input)
   for name, offsets in to_garble {
-    var bytes = backup_of(name)
+    var bytes = bytes_of(name)
     for offset in offsets { bytes[offset] ^= 1 }
     write_file("archive/{name}", bytes)
   }
@@ -1398,36 +1349,16 @@ test "a bulletin has just the rows of a plain model" (seed: u32) with scenarios 
   })
 }
 
-// Returns the name and the bytes of each file in a folder.
-fn files_in(folder: Str) -> Map<Text, List<u8>> {
-  scenarios.main_host().edit_disk(disk => {
-    var files = Map<Text, List<u8>>()
-    for path, bytes in disk.files {
-      if path.strip_prefix("{folder}/") is some(name) { files[name] = bytes }
-    }
-
-    files
-  })
-}
-
-// Runs a command that has to fail and leave every file as it was, and returns its message.
-fn clean_refusal(arguments: Str, input: Str) -> Text {
-  before = files_in("archive")
-  message = refusal(arguments, input)
-  expect before.size > 0 and files_in("archive") == before
-  message
-}
-
 const open_quote = "a quote isn't closed on this line, and no cell may hold a line break"
 
 test "ditto marks don't swallow a line" with scenarios {
   with_archive(() => {
     record_series("Baramati", "2026-07-01", "0")
     sheet = "station,date,mm,remarks\nKarad,2026-07-01,40,\"\nBaramati,2026-07-01,35,\"\n"
-    expect clean_refusal("record", sheet) == "line 2: {open_quote}"
-    expect clean_refusal("register", "station,district,remarks\nMan,Satara,\"\nKhed,Pune,\"\n")
+    expect refusal("record", sheet) == "line 2: {open_quote}"
+    expect refusal("register", "station,district,remarks\nMan,Satara,\"\nKhed,Pune,\"\n")
       == "line 2: {open_quote}"
-    expect clean_refusal("record", "station,date,mm,\"\nKarad,2026-07-01,40,\"\n")
+    expect refusal("record", "station,date,mm,\"\nKarad,2026-07-01,40,\"\n")
       == "line 1: {open_quote}"
   })
 }
@@ -1437,8 +1368,8 @@ test "a reading from another district's gauge is refused, even if it's replaced"
   with_archive(() => {
     reason = "the station Karad is registered in Satara, and not in Bidar"
     header = "station,district,date,mm\n"
-    expect clean_refusal("record", header + ours + theirs) == "line 3: {reason}"
-    expect clean_refusal("record", header + theirs + ours) == "line 2: {reason}"
+    expect refusal("record", header + ours + theirs) == "line 3: {reason}"
+    expect refusal("record", header + theirs + ours) == "line 2: {reason}"
   })
 }
 
@@ -1447,7 +1378,7 @@ test "a reading's district has to be exactly the present one, or blank" with sce
     _ = rain("register", "station,district\nKarad,Sangli\n")
     sheet = "mm,station,date, District \n40,Karad,2026-07-01,"
     for district in ["Satara", "Pune", "sangli", "Sangli\u{a0}", "Sang li", "Sang", "\u{a0}"] {
-      expect clean_refusal("record", "{sheet}{district}\n")
+      expect refusal("record", "{sheet}{district}\n")
         .starts_with("line 2: the station Karad is registered in Sangli, and not in ")
     }
 
@@ -1456,7 +1387,7 @@ test "a reading's district has to be exactly the present one, or blank" with sce
         == "{Int(at == 0)} new, 0 corrected, {Int(at > 0)} confirmed\n"
     }
 
-    expect clean_refusal("record", "{sheet}\n0,Wai,2026-07-01,Satara\n")
+    expect refusal("record", "{sheet}\n0,Wai,2026-07-01,Satara\n")
       == "the station Wai isn't registered"
   })
 }
@@ -1587,7 +1518,7 @@ test "after many quick runs and a lost count, an old file doesn't undo a reading
   day = "--station Lonavala --from 2026-01-01 --to 2026-01-01"
   with_archive(() => {
     for _ in 0..100 { record_series("Lonavala", "2026-01-01", "0") }
-    backup = backup_of("2026.first")
+    backup = bytes_of("2026.first")
     if is_count_garbled {
       write_file("archive/revision", "rot")
     } else {
@@ -1616,14 +1547,10 @@ const like_a_header = "is a column's name, so this line looks like a header"
 
 test "the header of a second list isn't registered" with scenarios {
   with_archive(() => {
-    expect clean_refusal(
-      "register",
-      "station,district\nPatan,Satara\nstation,district\nBhor,Pune\n",
-    ) == "line 3: station: station {like_a_header}"
-    expect clean_refusal(
-      "register",
-      "station,district\nWai,Satara\n\n DISTRICT ,STATION\nPune,Bhor\n",
-    ) == "line 4: station: DISTRICT {like_a_header}"
+    expect refusal("register", "station,district\nPatan,Satara\nstation,district\nBhor,Pune\n")
+      == "line 3: station: station {like_a_header}"
+    expect refusal("register", "station,district\nWai,Satara\n\n DISTRICT ,STATION\nPune,Bhor\n")
+      == "line 4: station: DISTRICT {like_a_header}"
     expect rain("register", "station,district\nStation Road,District\nDistricts,station\n")
       == "2 added, 0 moved, 0 unchanged\n"
   })
@@ -1633,17 +1560,17 @@ test "a station with a column's name that an archive already has keeps working" 
   var earlier = stations.Register.new()
   _ = earlier.put(stations.Station { name: "station", district: "district" })
   with_archive(() => {
-    for side in ["first", "second"] { write_file("archive/stations.{side}", earlier.encode()) }
+    write_twins("stations", earlier.encode())
     expect rain("register", "station,district\nstation,Pune\n") == "0 added, 1 moved, 0 unchanged\n"
     record_series("station", "2026-07-01", "40")
     expect rows_of("show --from 2026-07-01 --to 2026-07-01") == ["station,2026-07-01,measured,40.0"]
-    expect clean_refusal("register", "station,district\nStation,Pune\n")
+    expect refusal("register", "station,district\nStation,Pune\n")
       == "line 2: station: Station {like_a_header}"
   })
 }
 
 test "sheets with remarks and districts are taken whole or not at all" with scenarios {
-  scenarios.run(main, autostart: false, () => {
+  with_no_archive(() => {
     expect rain(
       "register",
       """
@@ -1665,9 +1592,9 @@ test "sheets with remarks and districts are taken whole or not at all" with scen
     dittos = "Karad,2026-07-02,7,late\nKarad,2026-07-01,41,\"\nWai,2026-07-01,35,\"\n"
     namesake = "Wai,Satara,2026-07-02,3\nKarad,Bidar,2026-07-01,0\nKarad,Satara,2026-07-01,42\n"
     turned = "Patan,Satara\nKoregaon,Satara\nDISTRICT,STATION\nPune,Bhor\n"
-    expect clean_refusal("record", "station,date,mm,remarks\n{dittos}").starts_with("line 3: ")
-    expect clean_refusal("record", "station,district,date,mm\n{namesake}").starts_with("line 3: ")
-    expect clean_refusal("register", "station,district\n{turned}").starts_with("line 4: ")
+    expect refusal("record", "station,date,mm,remarks\n{dittos}").starts_with("line 3: ")
+    expect refusal("record", "station,district,date,mm\n{namesake}").starts_with("line 3: ")
+    expect refusal("register", "station,district\n{turned}").starts_with("line 4: ")
     expect rows_of("show --from 2026-07-01 --to 2026-07-02") == [
       "Karad,2026-07-01,measured,40.0",
       "Karad,2026-07-02,never_reported,",
