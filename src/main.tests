@@ -9,6 +9,7 @@ import server/scenarios {
   CommandResult, check_all_or_nothing, check_concurrent, power_loss, read_file_bytes, run_command,
   write_file,
 }
+import ./scenes/damage { Gauge, Planted, days_at, garbled, plant, spoil, wiped }
 import ./scenes/helpers {
   Twin, bytes_of, cells_of, date_of, files_in, rain, readings, record_series, refusal, rows_of,
   three_stations, with_archive, with_no_archive, write_twins,
@@ -133,13 +134,6 @@ test "two registrations at once are both kept" with scenarios {
       second_input: "station,district\nBhor,Pune\n",
     )
   )
-}
-
-// Fills some of Lonavala's cells with a byte, from this day of January 2026 on.
-fn overwrite(side: Str, day: Size, count: Size, byte: u8) {
-  var bytes = bytes_of("2026.{side}")
-  bytes[(day - 1) * 16..(day - 1 + count) * 16].fill(byte)
-  write_file("archive/2026.{side}", bytes)
 }
 
 test "readings may come late, out of order or corrected" with scenarios {
@@ -283,9 +277,9 @@ test "zeros, holes and damage are told apart" with scenarios {
       "Lonavala,2026-01-01,0", "Lonavala,2026-01-02,2", "Lonavala,2026-01-03,3",
       "Lonavala,2026-01-04,4",
     ]))
-    overwrite("first", 2, 3, 0)
-    overwrite("second", 3, 1, 0)
-    overwrite("second", 4, 1, 0x52)
+    spoil([:first], days_at(:lonavala, "2026-01-02", 3), wiped)
+    spoil([:second], days_at(:lonavala, "2026-01-03"), wiped)
+    spoil([:second], days_at(:lonavala, "2026-01-04"), :filled_with(0x52))
     expect rows_of("show --station Lonavala --from 2026-01-01 --to 2026-01-04") == [
       "Lonavala,2026-01-01,measured,0.0",
       "Lonavala,2026-01-02,fallback,2.0",
@@ -340,7 +334,7 @@ test "a spell says that it rests on a torn correction" with scenarios {
     uncorrected = bytes_of("2026.second")
     record_series("Lonavala", "2026-06-21", "40")
     write_file("archive/2026.second", uncorrected)
-    overwrite("first", date_of("2026-06-21").day_of_year(), 1, 7)
+    spoil([:first], days_at(:lonavala, "2026-06-21"), garbled)
     expect rows_of("spells --from {each("2026-06-01", "2026-07-01")} --to 2026-07-31")
       == ["Lonavala,2026-06-10,2026-07-03,24,24,2026-06-10,2026-07-03,no,1"]
   })
@@ -386,7 +380,7 @@ test "a spell can reach from the first date to the last" with scenarios {
 test "a stretch of zeros in both files isn't a drought" with scenarios {
   with_archive(() => {
     record_series("Lonavala", "2026-01-01", "40 ".repeat(31))
-    for side in ["first", "second"] { overwrite(side, 2, 29, 0) }
+    spoil(Twin.all, days_at(:lonavala, "2026-01-02", 29), wiped)
     expect rows_of("spells --from 2026-01-01 --to 2026-01-31") == []
   })
 }
@@ -404,9 +398,9 @@ test "a district's total is exact only if every day is in it" with scenarios {
       """
 
     pune = "totals --from 2026-01-01 --to 2026-01-02 --district Pune"
-    overwrite("first", 2, 1, 9)
+    spoil([:first], days_at(:lonavala, "2026-01-02"), :filled_with(9))
     expect rows_of(pune) == ["Pune,2,7.3,provisional,3,1,0,0"]
-    overwrite("second", 2, 1, 9)
+    spoil([:second], days_at(:lonavala, "2026-01-02"), :filled_with(9))
     expect rows_of(pune) == ["Pune,2,7.1,at_least,3,0,0,1"]
     expect refusal("totals --from 2026-01-01 --to 2026-01-02 --station Baramati")
       .contains("--station")
@@ -416,8 +410,8 @@ test "a district's total is exact only if every day is in it" with scenarios {
 test "what's missing or in doubt is requested until it's sent again" with scenarios {
   with_archive(() => {
     record_series("Lonavala", "2026-01-01", "0 - - 4 5 6 7")
-    overwrite("first", 4, 3, 0xee)
-    overwrite("second", 5, 3, 0xee)
+    spoil([:first], days_at(:lonavala, "2026-01-04", 3), :filled_with(0xee))
+    spoil([:second], days_at(:lonavala, "2026-01-05", 3), :filled_with(0xee))
     week = "requests --station Lonavala --from 2026-01-01 --to 2026-01-07"
     expect rain(week) == """
       station,from,to,days,reason
@@ -441,8 +435,8 @@ test "check counts each kind of day, and repair changes none of them" with scena
     expect rows_of("check") == ["2025,1,0,1094,0", "2026,3,0,1092,0"]
     expect rain("repair") == "nothing to repair\n"
 
-    overwrite("first", 1, 2, 1)
-    overwrite("second", 2, 2, 1)
+    spoil([:first], days_at(:lonavala, "2026-01-01", 2), :filled_with(1))
+    spoil([:second], days_at(:lonavala, "2026-01-02", 2), :filled_with(1))
     write_file("archive/stations.second", "")
     write_file("archive/2030.txt", "someone's notes")
     counts = "year,measured,fallback,never_reported,damaged\n2025,1,0,1094,0\n2026,1,1,1092,1\n"
@@ -483,8 +477,8 @@ test "damage is noticed in files that are shorter than a block" with scenarios {
 test "whatever fails during a repair, every day reads as it did" with scenarios {
   with_archive(() => {
     record_series("Lonavala", "2026-01-01", "1 2 3 0")
-    overwrite("first", 1, 2, 1)
-    overwrite("second", 2, 2, 1)
+    spoil([:first], days_at(:lonavala, "2026-01-01", 2), :filled_with(1))
+    spoil([:second], days_at(:lonavala, "2026-01-02", 2), :filled_with(1))
     show = "archive show --station Lonavala --from 2026-01-01 --to 2026-01-05"
     check_all_or_nothing("archive repair", reads: [show])
   })
@@ -493,7 +487,7 @@ test "whatever fails during a repair, every day reads as it did" with scenarios 
 test "a repair doesn't undo a recording made at the same time" with scenarios {
   with_archive(() => {
     record_series("Lonavala", "2026-01-01", "1 2")
-    overwrite("second", 1, 1, 1)
+    spoil([:second], days_at(:lonavala, "2026-01-01"), :filled_with(1))
     simulate(only: [], () => {
       _ = tasks.map(["repair", "record"], command => rain(command, readings([
         "Lonavala,2026-01-02,5",
@@ -685,14 +679,14 @@ type Mishap = no_mishap | clock_set_back | count_lost | count_garbled | count_st
 
 test "a stale file doesn't undo a reading that was sent after both cells were lost" with scenarios {
   stale = each("2026.first", "2026.second")
-  garbage: u8 = each(0, 7)
+  damage = each(wiped, garbled)
   mishap = each(Mishap.all)
   with_archive(() => {
     record_series("Lonavala", "2026-01-01", "5")
     old_count = bytes_of("revision")
     record_series("Lonavala", "2026-01-01", "0")
     backup = bytes_of(stale)
-    for side in ["first", "second"] { overwrite(side, 1, 1, garbage) }
+    spoil(Twin.all, days_at(:lonavala, "2026-01-01"), damage)
     match mishap {
       :no_mishap => {}
       :clock_set_back => scenarios.move_clock(-24h)
@@ -738,7 +732,7 @@ test "one old file doesn't turn a day that's known to be damaged into a measured
     record_series("Lonavala", "2026-01-01", "0")
     backup = bytes_of(stale)
     record_series("Lonavala", "2026-01-01", "40")
-    for side in ["first", "second"] { overwrite(side, 1, 1, 7) }
+    spoil(Twin.all, days_at(:lonavala, "2026-01-01"), garbled)
     expect rain("repair") == "repaired 2026\n"
 
     write_file("archive/{stale}", backup)
@@ -778,8 +772,8 @@ test "the reports match a plain model of one week" (events: List<Event>) with sc
           week[at] = mm
         }
         :wiped(at) | :garbled(at) => {
-          byte: u8 = if event is :wiped(_) { 0 } else { 7 }
-          for side in ["first", "second"] { overwrite(side, at + 1, 1, byte) }
+          damage = if event is :wiped(_) { wiped } else { garbled }
+          spoil(Twin.all, days_at(:lonavala, "2026-01-0{at + 1}"), damage)
           week[at] = none
         }
         :repair => _ = rain("repair")
@@ -802,12 +796,6 @@ test "the reports match a plain model of one week" (events: List<Event>) with sc
   })
 }
 
-table Gauge | station: Str | district: Str {
-  lonavala  | "Lonavala"   | "Pune"
-  baramati  | "Baramati"   | "Pune"
-  karad     | "Karad"      | "Satara"
-}
-
 table DayKind    | mm: Int? | status: Str {
   dry            | 0        | "measured"
   trace          | 0        | "measured"
@@ -825,23 +813,15 @@ fn DayKind.shown(self) -> Text {
 
 type Weeks = [[DayKind; 7]; 3]
 
-fn fill_gauge(gauge: Gauge, days: [DayKind], dates: [Date]) {
-  var input = "station,date,mm\n", to_garble = List<(Text, Size)>()
+fn plant_kinds(gauge: Gauge, days: [DayKind], dates: [Date]) {
+  var planted = List<Planted>()
   for at, kind in days {
-    date = dates[at]
-    offset = 16 * (366 * Int(gauge) + date.day_of_year() - 1)
     if kind is :hole { continue }
-    input += "{gauge.station},{date},{if kind is :damaged { "0" } else { kind.shown() }}\n"
-    if kind.status != "measured" { to_garble.push(("{date.year}.first", offset)) }
-    if kind is :damaged { to_garble.push(("{date.year}.second", offset)) }
+    mm = if kind is :damaged { "0" } else { kind.shown() }
+    planted.push(Planted { gauge, date: dates[at], mm, status: kind.status })
   }
 
-  _ = rain("record", input)
-  for (name, offset) in to_garble {
-    var bytes = bytes_of(name)
-    bytes[offset] ^= 1
-    write_file("archive/{name}", bytes)
-  }
+  plant(planted)
 }
 
 // Returns the first and last of the days around this one that pass the test.
@@ -932,7 +912,7 @@ test "each report has just the rows of a plain model" (
   })
 
   with_archive(() => {
-    for gauge in Gauge.all { fill_gauge(gauge, weeks[Int(gauge)], dates) }
+    for gauge in Gauge.all { plant_kinds(gauge, weeks[Int(gauge)], dates) }
     expect rows_of("show {options}") == expected.show
     expect rows_of("spells {options}") == expected_spells
     expect rows_of("requests {options}") == expected.requests
@@ -960,7 +940,7 @@ test "spells match the model across dry, silent and absent years" (
   for (landmark, kind) in marks { days[places[landmark]] = kind }
 
   with_archive(() => {
-    fill_gauge(:baramati, days, dates)
+    plant_kinds(:baramati, days, dates)
     for from in period_ends {
       for to in period_ends.filter(other => other >= from) {
         expect rows_of("spells --from {landmarks[from]} --to {landmarks[to]}")
@@ -999,9 +979,8 @@ test "while one copy is current, each day has the last reading sent" (incidents:
       // A repair comes first, so that the other copy is current.
       if incident is :one_cell_garbled(_, _) | :one_file_restored(_, _) { _ = rain("repair") }
       if incident is :lost_and_sent(at, _, is_wiped) {
-        for twin in Twin.all {
-          overwrite(twin.name, at + 1, 1, if is_wiped { 0 } else { 7 })
-        }
+        damage = if is_wiped { wiped } else { garbled }
+        spoil(Twin.all, days_at(:lonavala, "2026-01-0{at + 1}"), damage)
       }
 
       match incident {
@@ -1014,7 +993,8 @@ test "while one copy is current, each day has the last reading sent" (incidents:
           record_series("Lonavala", "2026-01-01", "9 9")
           last_sent = ["9.0", "9.0"]
         }
-        :one_cell_garbled(at, twin) => overwrite(twin.name, at + 1, 1, 7)
+        :one_cell_garbled(at, twin) =>
+          spoil([twin], days_at(:lonavala, "2026-01-0{at + 1}"), garbled)
         :one_file_restored(twin, choice) =>
           write_file("archive/2026.{twin.name}", backups[Int(choice) % backups.size])
       }
@@ -1077,9 +1057,9 @@ test "a bulletin says no_rain only while every gauge has a true zero" with scena
     verdict = "bulletin --from 2026-01-01 --to 2026-01-01 --district Pune"
     for station in ["Lonavala", "Baramati"] { record_series(station, "2026-01-01", "0") }
     expect cells_of(rows_of(verdict)[0], 4, 10) == "1,2,0.0,exact,,,no_rain"
-    overwrite("first", 1, 1, 7)
+    spoil([:first], days_at(:lonavala, "2026-01-01"), garbled)
     expect cells_of(rows_of(verdict)[0], 4, 10) == "1,2,0.0,provisional,,,no_normal"
-    overwrite("second", 1, 1, 7)
+    spoil([:second], days_at(:lonavala, "2026-01-01"), garbled)
     expect cells_of(rows_of(verdict)[0], 4, 10) == "1,1,0.0,estimate,,,no_normal"
   })
 }
@@ -1276,37 +1256,24 @@ fn model_bulletin_row(
 }
 
 // Returns what can be read back. Most days have a plain reading, so that most dates have a normal.
-fn fill_at_random(edit rng: random.Rng, dates: [Date]) -> ModelArchive {
+fn plant_at_random(edit rng: random.Rng, dates: [Date]) -> ModelArchive {
   (odds, wettest) = (4 << rng.below(5), rng.choice([0, 1, 9, 500]) else 0)
   trace_odds = 2 << rng.below(6)
-  var sent = ModelArchive(), input = "station,date,mm\n", to_garble = Map<Text, List<Int>>()
+  var sent = ModelArchive(), planted = List<Planted>()
   for gauge in Gauge.all {
     for date in dates {
       (tenths, fate) = (rng.below(wettest + 1), rng.below(odds))
       status = ["never_reported", "damaged", "fallback"].get(fate) else "measured"
       if status == "never_reported" { continue }
       is_trace = tenths == 0 and rng.below(trace_odds) == 0
-      input += "{gauge.station},{date},{if is_trace { "T" } else { in_mm(tenths) }}\n"
-      offset = 16 * (366 * Int(gauge) + date.day_of_year() - 1)
-      if status != "measured" {
-        to_garble.get_or_insert("{date.year}.first", []).push(offset)
-      }
-
-      if status == "damaged" {
-        to_garble.get_or_insert("{date.year}.second", []).push(offset)
-      } else {
+      planted.push(Planted { gauge, date, mm: if is_trace { "T" } else { in_mm(tenths) }, status })
+      if status != "damaged" {
         sent[(gauge, date)] = Sent { tenths, is_fallback: status == "fallback", is_trace }
       }
     }
   }
 
-  _ = rain("record", input)
-  for name, offsets in to_garble {
-    var bytes = bytes_of(name)
-    for offset in offsets { bytes[offset] ^= 1 }
-    write_file("archive/{name}", bytes)
-  }
-
+  plant(planted)
   sent
 }
 
@@ -1321,7 +1288,7 @@ test "a bulletin has just the rows of a plain model" (seed: u32) with scenarios 
   })
 
   with_archive(() => {
-    sent = fill_at_random(edit rng, weeks.flat_map(week => week))
+    sent = plant_at_random(edit rng, weeks.flat_map(week => week))
     for step in ["", "day", "week", "month"] {
       // Some periods are a year long, give or take a few days.
       year = 4 + rng.below(2)
@@ -1396,7 +1363,7 @@ test "a reading's district has to be exactly the present one, or blank" with sce
 fn with_two_archives(scene: fn()) {
   with_archive(() => {
     record_series("Lonavala", "2026-01-01", "0 0")
-    overwrite("second", 1, 1, 7)
+    spoil([:second], days_at(:lonavala, "2026-01-01"), garbled)
     write_file("archive/stations.second", "rot")
     _ = run_command("other register", input: "station,district\nLonavala,Raigad\nKarad,Bidar\n")
     _ = run_command("other record", input: readings([
@@ -1525,12 +1492,10 @@ test "after many quick runs and a lost count, an old file doesn't undo a reading
       scenarios.remove_file("archive/revision")
     }
 
-    for side in ["first", "second"] {
-      if are_cells_garbled {
-        overwrite(side, 1, 1, 7)
-      } else {
-        scenarios.remove_file("archive/2026.{side}")
-      }
+    if are_cells_garbled {
+      spoil(Twin.all, days_at(:lonavala, "2026-01-01"), garbled)
+    } else {
+      for twin in Twin.all { scenarios.remove_file("archive/2026.{twin.name}") }
     }
 
     scenarios.move_clock(2s)
