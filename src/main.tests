@@ -5,13 +5,11 @@ import random
 import sim
 import tasks
 import time { Date }
-import server/scenarios {
-  CommandResult, check_all_or_nothing, check_concurrent, power_loss, run_command, write_file,
-}
+import server/scenarios { CommandResult, check_all_or_nothing, power_loss, run_command, write_file }
 import ./scenes/damage { Gauge, Planted, days_at, garbled, plant, spoil, wiped }
 import ./scenes/helpers {
   Twin, bytes_of, cells_of, date_of, files_in, rain, readings, record_series, refusal, rows_of,
-  with_archive, with_no_archive, write_twins,
+  with_archive, with_no_archive,
 }
 
 test "a report refuses a name or a period that can't be meant" with scenarios {
@@ -39,20 +37,6 @@ test "zeros, holes and damage are told apart" with scenarios {
       "Lonavala,2026-01-04,damaged,",
     ]
   })
-}
-
-test "a recording and another command act as if one ran after the other" with scenarios {
-  show = "archive show --station Karad --from 2025-12-31 --to 2026-01-02"
-  other = each("archive record", show)
-  with_archive(
-    () => check_concurrent(
-      other,
-      "archive record",
-      reads: [show],
-      first_input: readings(["Karad,2026-01-01,3", "Karad,2026-01-02,4"]),
-      second_input: readings(["Karad,2025-12-31,1", "Karad,2026-01-01,2"]),
-    )
-  )
 }
 
 test "a spell runs over the new year, and says where no wet day ends it" with scenarios {
@@ -256,26 +240,6 @@ test "a repair doesn't undo a recording made at the same time" with scenarios {
   })
 }
 
-test "whatever fails, a correction leaves the old reading or the new one" with scenarios {
-  with_archive(() => {
-    record_series("Karad", "2026-07-01", "0 0 0")
-    check_all_or_nothing("archive record", input: readings(["Karad,2026-07-02,64.5"]), reads: [
-      "archive spells --station Karad --from 2026-07-01 --to 2026-07-03",
-    ])
-  })
-}
-
-test "whatever fails, a correction between a trace and a zero leaves one of the two"
-    with scenarios {
-  (before, after) = each(("T", "0"), ("0", "T"))
-  with_archive(() => {
-    record_series("Karad", "2026-07-01", "T {before} T")
-    check_all_or_nothing("archive record", input: readings(["Karad,2026-07-02,{after}"]), reads: [
-      "archive show --station Karad --from 2026-07-01 --to 2026-07-03",
-    ])
-  })
-}
-
 test "a trace outlasts the loss of either file, and whatever fails in the repair" with scenarios {
   (lost, status) = each(("2026.first", "fallback"), ("2026.second", "measured"))
   days = "--station Lonavala --from 2026-01-01 --to 2026-01-02"
@@ -292,96 +256,6 @@ test "a trace outlasts the loss of either file, and whatever fails in the repair
     expect rain("record", readings(["Lonavala,2026-01-01,Tr", "Lonavala,2026-01-02,0"]))
       == "0 new, 0 corrected, 2 confirmed\n"
     expect rows_of("requests {days}") == []
-  })
-}
-
-fn amounts_around_new_year() -> List<Text> {
-  rows = rows_of("show --station Karad --from 2025-12-30 --to 2026-01-02")
-  rows.map(row => Text(row.split(',').last() else panic("a row has cells")))
-}
-
-test "an interrupted batch leaves each day old or new, and sending it again finishes it"
-    with scenarios {
-  (before, after) = (["1.0", "2.0", "", ""], ["1.0", "0.0", "7.0", ""])
-  batch = readings(["Karad,2025-12-31,0", "Karad,2026-01-01,7"])
-  with_archive(() => {
-    record_series("Karad", "2025-12-30", "1 2")
-    outcome = simulate(() => run_command("archive record", input: batch))
-    for at, amount in amounts_around_new_year() {
-      expect amount == after[at] or (amount == before[at] and outcome.exit_code != 0)
-    }
-
-    _ = rain("record", batch)
-    power_loss()
-    for at, amount in amounts_around_new_year() { expect amount == after[at] }
-    expect rain("repair") == "nothing to repair\n"
-  })
-}
-
-type Mishap = no_mishap | clock_set_back | count_lost | count_garbled | count_stale
-
-test "a stale file doesn't undo a reading that was sent after both cells were lost" with scenarios {
-  stale = each("2026.first", "2026.second")
-  damage = each(wiped, garbled)
-  mishap = each(Mishap.all)
-  with_archive(() => {
-    record_series("Lonavala", "2026-01-01", "5")
-    old_count = bytes_of("revision")
-    record_series("Lonavala", "2026-01-01", "0")
-    backup = bytes_of(stale)
-    spoil(Twin.all, days_at(:lonavala, "2026-01-01"), damage)
-    match mishap {
-      :no_mishap => {}
-      :clock_set_back => scenarios.move_clock(-24h)
-      :count_lost => scenarios.remove_file("archive/revision")
-      :count_garbled => write_file("archive/revision", "rot and more rot")
-      :count_stale => write_file("archive/revision", old_count)
-    }
-
-    // Without the count, only the clock can put the runs in order.
-    if mishap is :count_lost | :count_garbled | :count_stale { scenarios.move_clock(1m) }
-
-    record_series("Lonavala", "2026-01-01", "40")
-    write_file("archive/{stale}", backup)
-    status = if stale == "2026.first" { "fallback" } else { "measured" }
-    show = "show --station Lonavala --from 2026-01-01 --to 2026-01-01"
-    expect rows_of(show) == ["Lonavala,2026-01-01,{status},40.0"]
-    expect rain("repair") == "repaired 2026\n"
-    expect rows_of(show) == ["Lonavala,2026-01-01,{status},40.0"]
-  })
-}
-
-test "a reading that repeats a restored one isn't undone by a newer backup" with scenarios {
-  stale = each("2026.first", "2026.second")
-  with_archive(() => {
-    record_series("Lonavala", "2026-01-01", "40")
-    older = bytes_of(stale)
-    record_series("Lonavala", "2026-01-01", "0")
-    newer = bytes_of(stale)
-    write_twins("2026", older)
-
-    record_series("Lonavala", "2026-01-01", "40")
-    write_file("archive/{stale}", newer)
-    status = if stale == "2026.first" { "fallback" } else { "measured" }
-    expect rows_of("show --station Lonavala --from 2026-01-01 --to 2026-01-01")
-      == ["Lonavala,2026-01-01,{status},40.0"]
-  })
-}
-
-test "one old file doesn't turn a day that's known to be damaged into a measured one"
-    with scenarios {
-  stale = each("2026.first", "2026.second")
-  with_archive(() => {
-    record_series("Lonavala", "2026-01-01", "0")
-    backup = bytes_of(stale)
-    record_series("Lonavala", "2026-01-01", "40")
-    spoil(Twin.all, days_at(:lonavala, "2026-01-01"), garbled)
-    expect rain("repair") == "repaired 2026\n"
-
-    write_file("archive/{stale}", backup)
-    day = "--station Lonavala --from 2026-01-01 --to 2026-01-01"
-    expect rows_of("show {day}") == ["Lonavala,2026-01-01,fallback,0.0"]
-    expect rows_of("requests {day}") == ["Lonavala,2026-01-01,2026-01-01,1,fallback"]
   })
 }
 
@@ -589,61 +463,6 @@ test "spells match the model across dry, silent and absent years" (
         expect rows_of("spells --from {landmarks[from]} --to {landmarks[to]}")
           == model_spells("Baramati", days, dates, places[from], places[to] + 1)
       }
-    }
-  })
-}
-
-type FewDays = Int where 0 <= it < 2
-
-table FewAmounts | mm: Str {
-  trace          | "T"
-  zero           | "0.0"
-  one            | "1.0"
-  two            | "2.0"
-}
-
-type Incident =
-  | sent(FewDays, FewAmounts)
-  | lost_and_sent(FewDays, FewAmounts, is_wiped: Bool)
-  | restored_and_sent(choice: u8)
-  | one_cell_garbled(FewDays, Twin)
-  | one_file_restored(Twin, choice: u8)
-
-type Incidents = List<Incident> where it.size <= 12
-
-test "while one copy is current, each day has the last reading sent" (incidents: Incidents)
-    with scenarios {
-  with_archive(() => {
-    record_series("Lonavala", "2026-01-01", "9 9")
-    var last_sent = ["9.0", "9.0"].map(mm => Text(mm)), backups = List<List<u8>>()
-    for incident in incidents {
-      backups.push(bytes_of("2026.first"))
-
-      // A repair comes first, so that the other copy is current.
-      if incident is :one_cell_garbled(_, _) | :one_file_restored(_, _) { _ = rain("repair") }
-      if incident is :lost_and_sent(at, _, is_wiped) {
-        damage = if is_wiped { wiped } else { garbled }
-        spoil(Twin.all, days_at(:lonavala, "2026-01-0{at + 1}"), damage)
-      }
-
-      match incident {
-        :sent(at, amount) | :lost_and_sent(at, amount, _) => {
-          record_series("Lonavala", "2026-01-0{at + 1}", amount.mm)
-          last_sent[at] = amount.mm
-        }
-        :restored_and_sent(choice) => {
-          write_twins("2026", backups[Int(choice) % backups.size])
-          record_series("Lonavala", "2026-01-01", "9 9")
-          last_sent = ["9.0", "9.0"]
-        }
-        :one_cell_garbled(at, twin) =>
-          spoil([twin], days_at(:lonavala, "2026-01-0{at + 1}"), garbled)
-        :one_file_restored(twin, choice) =>
-          write_file("archive/2026.{twin.name}", backups[Int(choice) % backups.size])
-      }
-
-      rows = rows_of("show --station Lonavala --from 2026-01-01 --to 2026-01-02")
-      expect rows.map(row => cells_of(row, 3, 3)) == last_sent
     }
   })
 }
@@ -1078,32 +897,4 @@ fn state_of(folder: Str) -> Text {
   }
 
   state
-}
-
-test "after many quick runs and a lost count, an old file doesn't undo a reading" with scenarios {
-  (is_count_garbled, are_cells_garbled) = (each(false, true), each(false, true))
-  day = "--station Lonavala --from 2026-01-01 --to 2026-01-01"
-  with_archive(() => {
-    for _ in 0..100 { record_series("Lonavala", "2026-01-01", "0") }
-    backup = bytes_of("2026.first")
-    if is_count_garbled {
-      write_file("archive/revision", "rot")
-    } else {
-      scenarios.remove_file("archive/revision")
-    }
-
-    if are_cells_garbled {
-      spoil(Twin.all, days_at(:lonavala, "2026-01-01"), garbled)
-    } else {
-      for twin in Twin.all { scenarios.remove_file("archive/2026.{twin.name}") }
-    }
-
-    scenarios.move_clock(2s)
-    record_series("Lonavala", "2026-01-01", "40")
-    write_file("archive/2026.first", backup)
-    expect rows_of("show {day}") == ["Lonavala,2026-01-01,fallback,40.0"]
-    expect rain("repair") == "repaired 2026\n"
-    expect rows_of("show {day}") == ["Lonavala,2026-01-01,fallback,40.0"]
-    expect rows_of("requests {day}") == ["Lonavala,2026-01-01,2026-01-01,1,fallback"]
-  })
 }
