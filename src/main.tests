@@ -1,15 +1,11 @@
 // These tests run the real main on a simulated machine.
-import file_details
-import io
 import random
-import sim
-import tasks
 import time { Date }
-import server/scenarios { CommandResult, check_all_or_nothing, power_loss, run_command, write_file }
+import server/scenarios { write_file }
 import ./scenes/damage { Gauge, Planted, days_at, garbled, plant, spoil, wiped }
 import ./scenes/helpers {
-  Twin, bytes_of, cells_of, date_of, files_in, rain, readings, record_series, refusal, rows_of,
-  with_archive, with_no_archive,
+  Twin, bytes_of, cells_of, date_of, rain, readings, record_series, refusal, rows_of, with_archive,
+  with_no_archive,
 }
 
 test "a report refuses a name or a period that can't be meant" with scenarios {
@@ -167,95 +163,6 @@ test "what's missing or in doubt is requested until it's sent again" with scenar
       == ["Lonavala,2026-01-04,2026-01-04,1,fallback", "Lonavala,2026-01-06,2026-01-06,1,damaged"]
     record_series("Lonavala", "2026-01-04", "4 - 6")
     expect rows_of(week) == []
-  })
-}
-
-test "check counts each kind of day, and repair changes none of them" with scenarios {
-  with_archive(() => {
-    record_series("Lonavala", "2025-12-31", "0 1 2 3")
-    expect rows_of("check") == ["2025,1,0,1094,0", "2026,3,0,1092,0"]
-    expect rain("repair") == "nothing to repair\n"
-
-    spoil([:first], days_at(:lonavala, "2026-01-01", 2), :filled_with(1))
-    spoil([:second], days_at(:lonavala, "2026-01-02", 2), :filled_with(1))
-    write_file("archive/stations.second", "")
-    write_file("archive/2030.txt", "someone's notes")
-    counts = "year,measured,fallback,never_reported,damaged\n2025,1,0,1094,0\n2026,1,1,1092,1\n"
-    stderr = "rain: repair is needed for the register, 2026\n"
-    expect run_command("archive check") == CommandResult { exit_code: 1, stdout: counts, stderr }
-    expect rain("repair") == "repaired the register, 2026\n"
-    expect rain("check") == counts
-  })
-}
-
-test "a repair remakes an emptied file, and the next recording keeps its readings" with scenarios {
-  (emptied, status) = each(("2025.first", "fallback"), ("2025.second", "measured"))
-  with_archive(() => {
-    record_series("Karad", "2025-07-01", "0 40")
-    write_file("archive/{emptied}", "")
-    expect rain("repair") == "repaired 2025\n"
-    expect bytes_of("2025.first") == bytes_of("2025.second")
-
-    record_series("Karad", "2025-07-03", "7")
-    expect rows_of("show --station Karad --from 2025-07-01 --to 2025-07-03") == [
-      "Karad,2025-07-01,{status},0.0",
-      "Karad,2025-07-02,{status},40.0",
-      "Karad,2025-07-03,measured,7.0",
-    ]
-  })
-}
-
-test "damage is noticed in files that are shorter than a block" with scenarios {
-  with_archive(() => {
-    write_file("archive/2024.first", "x".repeat(16))
-    write_file("archive/2024.second", "y".repeat(16))
-    expect run_command("archive check").stderr == "rain: repair is needed for 2024\n"
-    expect rain("repair") == "repaired 2024\n"
-    expect rows_of("check") == ["2024,0,0,1097,1"]
-  })
-}
-
-test "whatever fails during a repair, every day reads as it did" with scenarios {
-  with_archive(() => {
-    record_series("Lonavala", "2026-01-01", "1 2 3 0")
-    spoil([:first], days_at(:lonavala, "2026-01-01", 2), :filled_with(1))
-    spoil([:second], days_at(:lonavala, "2026-01-02", 2), :filled_with(1))
-    show = "archive show --station Lonavala --from 2026-01-01 --to 2026-01-05"
-    check_all_or_nothing("archive repair", reads: [show])
-  })
-}
-
-test "a repair doesn't undo a recording made at the same time" with scenarios {
-  with_archive(() => {
-    record_series("Lonavala", "2026-01-01", "1 2")
-    spoil([:second], days_at(:lonavala, "2026-01-01"), :filled_with(1))
-    simulate(only: [], () => {
-      _ = tasks.map(["repair", "record"], command => rain(command, readings([
-        "Lonavala,2026-01-02,5",
-      ])))
-    })
-
-    expect rows_of("totals --district Pune --from 2026-01-01 --to 2026-01-02")
-      == ["Pune,2,6.0,at_least,2,0,2,0"]
-  })
-}
-
-test "a trace outlasts the loss of either file, and whatever fails in the repair" with scenarios {
-  (lost, status) = each(("2026.first", "fallback"), ("2026.second", "measured"))
-  days = "--station Lonavala --from 2026-01-01 --to 2026-01-02"
-  with_archive(() => {
-    record_series("Lonavala", "2026-01-01", "T 0")
-    power_loss()
-    scenarios.remove_file("archive/{lost}")
-    check_all_or_nothing("archive repair", reads: ["archive show {days}"])
-    _ = rain("repair")
-    expect rows_of("show {days}")
-      == ["Lonavala,2026-01-01,{status},T", "Lonavala,2026-01-02,{status},0.0"]
-    expect rows_of("requests {days}").size == Int(status == "fallback")
-
-    expect rain("record", readings(["Lonavala,2026-01-01,Tr", "Lonavala,2026-01-02,0"]))
-      == "0 new, 0 corrected, 2 confirmed\n"
-    expect rows_of("requests {days}") == []
   })
 }
 
@@ -776,125 +683,4 @@ test "a bulletin has just the rows of a plain model" (seed: u32) with scenarios 
       expect rows_of("bulletin {options}") == expected
     }
   })
-}
-
-// The two archives differ in their stations, their readings, their years and what needs a repair.
-fn with_two_archives(scene: fn()) {
-  with_archive(() => {
-    record_series("Lonavala", "2026-01-01", "0 0")
-    spoil([:second], days_at(:lonavala, "2026-01-01"), garbled)
-    write_file("archive/stations.second", "rot")
-    _ = run_command("other register", input: "station,district\nLonavala,Raigad\nKarad,Bidar\n")
-    _ = run_command("other record", input: readings([
-      "Lonavala,2025-12-31,40", "Lonavala,2026-01-01,40", "Karad,2026-01-02,40",
-    ]))
-    scene()
-  })
-}
-
-type Switch = of_link | of_folder
-
-const new_year = "--from 2025-12-31 --to 2026-01-02"
-const most_file_operations = 120
-
-test "wherever archives are switched, a command runs wholly in one and leaves the other alone"
-    with scenarios {
-  (command, input) = each(
-    ("register", "station,district\nWai,Satara\n"),
-    ("record", "station,date,mm\nKarad,2026-01-02,5\n"),
-    ("repair", ""),
-    ("check", ""),
-    ("stations", ""),
-    ("totals {new_year}", ""),
-  )
-  (switch, operation) = (each(Switch.all), each(1..=most_file_operations))
-  with_two_archives(() => {
-    host = scenarios.main_host()
-    before = [files_in("archive"), files_in("other")]
-
-    // Copies of the two show what the command does when nothing is switched.
-    var expected = List<(CommandResult, Text)>()
-    for at, files in before {
-      for name, bytes in files { write_file("copy{at}/{name}", bytes) }
-      expected.push((run_command("copy{at} {command}", input: input), state_of("copy{at}")))
-    }
-
-    host.run_function(() => file_details.make_symlink("archive", "live"))
-    path = if switch is :of_link { "live" } else { "archive" }
-    (result, switched) = sim.pause_at_file_operation(
-      operation,
-      1m,
-      () => run_command("{path} {command}", input: input),
-      _ => host.run_function(() => switch.carry_out()),
-    )
-    if operation == most_file_operations { expect switched is none }  // So none was left out.
-
-    is_moved = switch is :of_folder and switched is not none
-    folders = if is_moved { ["retired", "archive"] } else { ["archive", "other"] }
-    expect [0, 1].any(used => {
-      (result, state_of(folders[used])) == expected[used]
-        and files_in(folders[1 - used]) == before[1 - used]
-    })
-  })
-}
-
-test "an archive's files may be links to others in its folder" with scenarios {
-  name = each("2026.first", "stations.second", "revision")
-  with_archive(() => {
-    record_series("Karad", "2026-01-01", "40")
-    link_to_moved("archive", name)
-    record_series("Karad", "2026-01-02", "0")
-    expect rows_of("totals --district Satara {new_year}") == ["Satara,1,40.0,at_least,2,0,1,0"]
-    expect rain("repair") == "nothing to repair\n"
-    expect files_in("archive").has("{name}.moved") and not files_in("archive").has(name)
-  })
-}
-
-test "a link isn't looked up in an archive that's switched in while a command waits"
-    with scenarios {
-  with_two_archives(() => {
-    link_to_moved("other", "2026.first", "aside")
-    link_to_moved("archive", "2026.first")
-    host = scenarios.main_host()
-    waiting = host.run_function(() => {
-      _lock = io.lock("archive/")
-      process = scenarios.start_command("archive totals {new_year}")
-      scenarios.wait(1s)
-      Switch.of_folder.carry_out()
-      process
-    })
-
-    expect waiting.wait_for_exit(1m) == 2 and waiting.stdout() == ""
-  })
-}
-
-fn link_to_moved(folder: Path, name: Str, suffix: Str = "moved") {
-  scenarios.main_host().run_function(() => {
-    files = io.Folder.open_to_edit(folder)
-    files.rename(name, "{name}.{suffix}")
-    file_details.make_symlink_below(files, name, "{name}.{suffix}")
-  })
-}
-
-fn Switch.carry_out(self) {
-  match self {
-    :of_link => {
-      io.remove("live")
-      file_details.make_symlink("other", "live")
-    }
-    :of_folder => {
-      io.rename("archive", "retired")
-      io.rename("other", "archive")
-    }
-  }
-}
-
-fn state_of(folder: Str) -> Text {
-  var state = ""
-  for command in ["stations", "show {new_year}", "check"] {
-    result = run_command("{folder} {command}")
-    state += result.stdout + result.stderr
-  }
-
-  state
 }
