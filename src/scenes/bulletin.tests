@@ -1,9 +1,7 @@
 // Examples of `bulletin`. bulletin_model.tests compares it with a model.
 import server/scenarios { write_file }
 import ./damage { days_at, garbled, spoil }
-import ./helpers {
-  cells_of, rain, readings, record_series, refusal, rows_of, with_archive, with_no_archive,
-}
+import ./helpers { cells_of, rain, record_series, refusal, rows_of, with_archive, with_no_archive }
 
 // Satara has three stations, Pune one and Sangli two, of which Jath never reports.
 fn with_monsoon(scene: fn()) {
