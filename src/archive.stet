@@ -8,6 +8,7 @@ import ./listing
 import ./pair { Day }
 import ./period { Period }
 import ./rainfall { Amount }
+import ./register_files
 import ./revisions
 import ./stations { Register, Station }
 import ./stored { Stored }
@@ -15,96 +16,30 @@ import ./tables { BadInput }
 import ./tally { Tally }
 import ./year_files { Receipt, YearFiles }
 
-pub type Problem = no_register | damaged_register | conflicting_registers | outdated_register
-
-pub Problem is Shown {
-  fn text(self) -> LogLine {
-    match self {
-      :no_register => "this folder isn't an archive, so register its stations first"
-      :damaged_register => "no copy of the register of stations is intact"
-      :conflicting_registers =>
-        "stations.first and stations.second disagree, so move the wrong one away and run repair"
-      :outdated_register =>
-        "there are readings from stations that the register has lost, so restore it first"
-    }
-  }
-}
-
-const register_names: List<Text> = ["stations.first", "stations.second"]
-
-// A crash can leave the second copy behind the first, and either may have come from a backup.
-fn load_register(folder: Locked) -> Register {
-  // Saving the result over an intact copy loses none of that copy's stations.
-  claim if succeeds {
-    every io.Folder.read(_, _, _) returned saved {
-      if Register.decode(saved) returns some(intact) { stations.keeps_places(result, intact) }
-    }
-  }
-
-  // Nor does it undo a later move.
-  claim if succeeds {
-    every io.Folder.read(_, _, _) returned saved {
-      if Register.decode(saved) returns some(intact) { result.revision >= intact.revision }
-    }
-  }
-
-  claim if succeeds { io.Folder.read.calls.size == 2 }
-
-  first = folder.read_if_present(register_names[0])
-  second = folder.read_if_present(register_names[1])
-  if first is none and second is none { fail Problem.no_register }
-
-  match (Register.decode(first else []), Register.decode(second else [])) {
-    (some(a), some(b)) => stations.newer_of(a, b) else fail Problem.conflicting_registers
-    (some(only), none) | (none, some(only)) => only
-    (none, none) => fail Problem.damaged_register
-  }
-}
-
-fn save_register(folder: Locked, register: Register) {
-  for name in register_names { folder.save(name, register.encode()) }
-}
-
-// The register has been loaded, so one copy is intact. An earlier version may have saved it in
-// other bytes than this one would, so the copies are compared with each other.
-fn is_saved_twice(folder: Locked) -> Bool {
-  copies = register_names.map(name => folder.read_if_present(name))
-  copies[0] == copies[1]
-}
-
-// Stations are lost if the register was deleted, or only an old backup of it is left. A new station
-// would then be given another's cells, and a report that leaves a gauge out would look complete.
-fn refuse_lost_stations(folder: Locked, register: Register) {
-  end = register.districts.size * layout.cells_per_station
-  for year in year_files.years_in(folder) {
-    if (YearFiles { folder, year }).reader().has_reading_from(end) {
-      fail Problem.outdated_register
-    }
-  }
-}
-
 // Creates the archive if it's new.
 pub fn register_stations(path: Path, list: [listing.Entry]) -> List<stations.Change> {
   // Every line of the list is true of the register that's saved.
-  claim before save_register(_, saved) {
+  claim before register_files.save(_, saved) {
     every entry in list {
       saved.districts.get(entry.station.name) == entry.station.district
     }
   }
 
   // Each name that's saved has no odd space, unless the archive had it already.
-  claim before save_register(_, saved) {
+  claim before register_files.save(_, saved) {
     every name, district in saved.districts {
-      (listing.is_plain(name) or any load_register(_) returned had { had.districts.has(name) })
+      (listing.is_plain(name)
+          or any register_files.load(_) returned had { had.districts.has(name) })
         and (listing.is_plain(district)
-          or any load_register(_) returned had { had.districts.values().has(district) })
+          or any register_files.load(_) returned had { had.districts.values().has(district) })
     }
   }
 
   // No header becomes a station, whatever its capitals or the order of its two columns.
-  claim before save_register(_, saved) {
+  claim before register_files.save(_, saved) {
     every name, _ in saved.districts {
-      not listing.is_heading(name) or any load_register(_) returned had { had.districts.has(name) }
+      not listing.is_heading(name)
+        or any register_files.load(_) returned had { had.districts.has(name) }
     }
   }
 
@@ -113,12 +48,15 @@ pub fn register_stations(path: Path, list: [listing.Entry]) -> List<stations.Cha
 
   io.make_folders(path)
   folder = folders.lock_to_edit(path)
-  var register = load_register(folder) catch Problem.no_register { Register.new() }
-  refuse_lost_stations(folder, register)
+  var register = register_files.load(folder) catch register_files.Problem.no_register {
+    Register.new()
+  }
+
+  register_files.refuse_lost_stations(folder, register)
   listing.refuse_mix_ups(list, register)
 
   changes = list.map(entry => register.put(entry.station))
-  save_register(folder, register)
+  register_files.save(folder, register)
   changes
 }
 
@@ -132,13 +70,13 @@ pub fn record(path: Path, reports: [(Int, GaugeReport)]) -> Receipt {
   // Nothing is written unless each line's station is in the district that the line gives.
   claim before YearFiles.record(_, _, _, _) { match_the_register(reports) }
   claim before revisions.reserve(_) { match_the_register(reports) }
-  claim before save_register(_, _) { match_the_register(reports) }
+  claim before register_files.save(_, _) { match_the_register(reports) }
 
   claim before YearFiles.record(_, _, used, _) { revisions.reserve(_) returned used }
   claim never uses files except [
     files.read,
     folders.lock_to_edit,
-    save_register,
+    register_files.save,
     revisions.reserve,
     YearFiles.record,
   ]
@@ -146,11 +84,11 @@ pub fn record(path: Path, reports: [(Int, GaugeReport)]) -> Receipt {
 
   // A station gets no cells while only one copy of the register says whose they are.
   claim before YearFiles.record(_, _, _, _) {
-    is_saved_twice returned true or save_register returned _
+    register_files.is_saved_twice returned true or register_files.save returned _
   }
 
   folder = folders.lock_to_edit(path)
-  register = load_register(folder)
+  register = register_files.load(folder)
   numbers = Map.of(register.all(), ((number, station)) => (station.name, number))
   var by_year = Map<Year, Map<CellIndex, Amount>>()
   for (_, report) in reports {
@@ -159,9 +97,9 @@ pub fn record(path: Path, reports: [(Int, GaugeReport)]) -> Receipt {
   }
 
   refuse_other_districts(reports, register)
-  if not is_saved_twice(folder) {
-    refuse_lost_stations(folder, register)
-    save_register(folder, register)
+  if not register_files.is_saved_twice(folder) {
+    register_files.refuse_lost_stations(folder, register)
+    register_files.save(folder, register)
   }
 
   revision = revisions.reserve(folder)
@@ -191,7 +129,7 @@ fn refuse_other_districts(reports: [(Int, GaugeReport)], register: Register) {
 }
 
 spec fn match_the_register(reports: [(Int, GaugeReport)]) -> Bool {
-  any load_register(_) returned register {
+  any register_files.load(_) returned register {
     every (_, report) in reports {
       if report.district is some(given) { register.districts.get(report.station) == given }
     }
@@ -211,7 +149,7 @@ pub Part is Shown {
 
 fn parts_to_repair(folder: Locked) -> List<Part> {
   var parts = List<Part>()
-  if not is_saved_twice(folder) { parts.push(:register) }
+  if not register_files.is_saved_twice(folder) { parts.push(:register) }
   for year in year_files.years_in(folder) {
     if (YearFiles { folder, year }).needs_repair() { parts.push(:year(year)) }
   }
@@ -221,16 +159,21 @@ fn parts_to_repair(folder: Locked) -> List<Part> {
 
 // Gives everything two equal copies again, and returns the parts that needed it.
 pub fn repair(path: Path) -> List<Part> {
-  claim never uses files except [files.read, folders.lock_to_edit, save_register, YearFiles.repair]
+  claim never uses files except [
+    files.read,
+    folders.lock_to_edit,
+    register_files.save,
+    YearFiles.repair,
+  ]
 
   folder = folders.lock_to_edit(path)
-  register = load_register(folder)
-  refuse_lost_stations(folder, register)
+  register = register_files.load(folder)
+  register_files.refuse_lost_stations(folder, register)
 
   parts = parts_to_repair(folder)
   for part in parts {
     match part {
-      :register => save_register(folder, register)
+      :register => register_files.save(folder, register)
       :year(year) => YearFiles { folder, year }.repair()
     }
   }
@@ -243,13 +186,13 @@ pub type Archive { folder: Locked, pub readonly register: Register }
 
 pub fn open(path: Path) -> Archive {
   folder = folders.lock_to_read(path)
-  register = load_register(folder)
-  refuse_lost_stations(folder, register)
+  register = register_files.load(folder)
+  register_files.refuse_lost_stations(folder, register)
   Archive { folder, register }
 }
 
 // This works even if stations have been lost, since those that are left are needed to restore it.
-pub fn read_register(path: Path) -> Register { load_register(folders.lock_to_read(path)) }
+pub fn read_register(path: Path) -> Register { register_files.load(folders.lock_to_read(path)) }
 
 // Returns each day of the period, in order.
 pub fn Archive.days(self, station: StationNumber, span: Period) -> List<Day> {

@@ -6,6 +6,7 @@ import ./bulletin
 import ./folders
 import ./listing
 import ./period { Period }
+import ./register_files
 import ./reports
 import ./spells { Threshold }
 import ./stations { Filter }
@@ -63,15 +64,22 @@ claim never uses files except [
 
 // No report is made from a register that has lost stations, and it's neither added to nor saved.
 claim before archive.Archive.days(source, _, _) {
-  any archive.refuse_lost_stations(_, checked) returned _ { identical(checked, source.register) }
+  any register_files.refuse_lost_stations(_, checked) returned _ {
+    identical(checked, source.register)
+  }
 }
 
 claim before archive.Archive.daily_tallies(source, _, _) {
-  any archive.refuse_lost_stations(_, checked) returned _ { identical(checked, source.register) }
+  any register_files.refuse_lost_stations(_, checked) returned _ {
+    identical(checked, source.register)
+  }
 }
 
-claim before stations.Register.put(_, _) { archive.refuse_lost_stations returned _ }
-claim before archive.save_register(folder, _) { archive.refuse_lost_stations(folder) returned _ }
+claim before stations.Register.put(_, _) { register_files.refuse_lost_stations returned _ }
+
+claim before register_files.save(folder, _) {
+  register_files.refuse_lost_stations(folder) returned _
+}
 
 fn register(folder: Path, file: Path?, edit output: Output) {
   changes = archive.register_stations(folder, listing.read(file))
