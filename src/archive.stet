@@ -1,28 +1,25 @@
 // An archive is a folder with two copies of the register, and each year's files.
-import csv
 import io
 import time { Date, Year }
 import ./folders { Locked }
-import ./layout { CellIndex, StationNumber }
+import ./layout { StationNumber }
 import ./listing
 import ./pair { Day }
 import ./period { Period }
-import ./rainfall { Amount }
 import ./register_files
 import ./revisions
+import ./sheet
 import ./stations { Register, Station }
 import ./stored { Stored }
-import ./tables { BadInput }
+import ./tables { Line }
 import ./tally { Tally }
 import ./year_files { Receipt, YearFiles }
 
 // Creates the archive if it's new.
-pub fn register_stations(path: Path, list: [listing.Entry]) -> List<stations.Change> {
+pub fn register_stations(path: Path, list: [Line<Station>]) -> List<stations.Change> {
   // Every line of the list is true of the register that's saved.
   claim before register_files.save(_, saved) {
-    every entry in list {
-      saved.districts.get(entry.station.name) == entry.station.district
-    }
+    every line in list { saved.districts.get(line.row.name) == line.row.district }
   }
 
   // Each name that's saved has no odd space, unless the archive had it already.
@@ -55,22 +52,18 @@ pub fn register_stations(path: Path, list: [listing.Entry]) -> List<stations.Cha
   register_files.refuse_lost_stations(folder, register)
   listing.refuse_mix_ups(list, register)
 
-  changes = list.map(entry => register.put(entry.station))
+  changes = list.map(line => register.put(line.row))
   register_files.save(folder, register)
   changes
 }
 
-pub data GaugeReport { station: stations.Name, district: Text?, date: Date, mm: Amount }
-
-pub GaugeReport is csv.Csv
-
-// Stores the reports, each of which comes with its line's number. The last for any station and day
-// counts. If one names an unknown station or the wrong district, none is stored.
-pub fn record(path: Path, reports: [(Int, GaugeReport)]) -> Receipt {
+// Stores a sheet's readings. If a line names an unknown station or the wrong district, none is
+// stored.
+pub fn record(path: Path, lines: [Line<sheet.Row>]) -> Receipt {
   // Nothing is written unless each line's station is in the district that the line gives.
-  claim before YearFiles.record(_, _, _, _) { match_the_register(reports) }
-  claim before revisions.reserve(_) { match_the_register(reports) }
-  claim before register_files.save(_, _) { match_the_register(reports) }
+  claim before YearFiles.record(_, _, _, _) { match_the_register(lines) }
+  claim before revisions.reserve(_) { match_the_register(lines) }
+  claim before register_files.save(_, _) { match_the_register(lines) }
 
   claim before YearFiles.record(_, _, used, _) { revisions.reserve(_) returned used }
   claim never uses files except [
@@ -89,14 +82,7 @@ pub fn record(path: Path, reports: [(Int, GaugeReport)]) -> Receipt {
 
   folder = folders.lock_to_edit(path)
   register = register_files.load(folder)
-  numbers = Map.of(register.all(), ((number, station)) => (station.name, number))
-  var by_year = Map<Year, Map<CellIndex, Amount>>()
-  for (_, report) in reports {
-    number = numbers.get(report.station) else fail stations.Unknown.station(report.station)
-    by_year.get_or_insert(report.date.year, Map())[layout.index_of(number, report.date)] = report.mm
-  }
-
-  refuse_other_districts(reports, register)
+  by_year = sheet.place(lines, register)
   if not register_files.is_saved_twice(folder) {
     register_files.refuse_lost_stations(folder, register)
     register_files.save(folder, register)
@@ -111,29 +97,8 @@ pub fn record(path: Path, reports: [(Int, GaugeReport)]) -> Receipt {
   receipt
 }
 
-// Such a line is from another gauge with the same name, whose reading would replace this one's.
-fn refuse_other_districts(reports: [(Int, GaugeReport)], register: Register) {
-  claim succeeds == every (_, report) in reports {
-    if report.district is some(given) { register.districts.get(report.station) == given }
-  }
-
-  for (line, report) in reports {
-    given = report.district else continue
-    name = report.station
-    present = register.districts.get(name) else fail stations.Unknown.station(name)
-    if given != present {
-      reason = "the station {name} is registered in {present}, and not in {given}"
-      fail BadInput.bad_line(line, reason)
-    }
-  }
-}
-
-spec fn match_the_register(reports: [(Int, GaugeReport)]) -> Bool {
-  any register_files.load(_) returned register {
-    every (_, report) in reports {
-      if report.district is some(given) { register.districts.get(report.station) == given }
-    }
-  }
+spec fn match_the_register(lines: [Line<sheet.Row>]) -> Bool {
+  any register_files.load(_) returned register { sheet.has_true_districts(lines, register) }
 }
 
 pub type Part = register | year(Year)

@@ -1,33 +1,31 @@
 // A list of stations to register, and the mistakes in one that would mix up gauges.
 import csv
 import ./stations { Name, Register, Station }
-import ./tables { BadInput }
-
-pub data Entry { line: Int, station: Station }
+import ./tables { BadInput, Line }
 
 data Row is csv.Csv { station: Text, district: Text }
 
-pub fn read(file: Path?) -> List<Entry> {
-  var list = List<Entry>()
-  tables.each_row<Row>(file, (line, take row) => {
-    name = read_name(line, "station", row.station)
-    district = read_name(line, "district", row.district)
-    list.push(Entry { line, station: Station { name, district } })
+pub fn read(file: Path?) -> List<Line<Station>> {
+  var list = List<Line<Station>>()
+  tables.each_row<Row>(file, (number, take row) => {
+    name = read_name(number, "station", row.station)
+    district = read_name(number, "district", row.district)
+    list.push(Line { number, row: Station { name, district } })
   })
 
   list
 }
 
-fn read_name(line: Int, column: Str, text: Str) -> Name {
+fn read_name(line_number: Int, column: Str, text: Str) -> Name {
   Name.of(text) else {
     // A few odd spaces, such as U+2028, are control characters too. They still get their code.
-    refuse_odd_space(line, column, text)
+    refuse_odd_space(line_number, column, text)
     reason = "can't be blank, have spaces around it or hold a control character"
-    fail BadInput.bad_line(line, "{column}: {reason}")
+    fail BadInput.bad_line(line_number, "{column}: {reason}")
   }
 }
 
-pub fn refuse_mix_ups(list: [Entry], register: Register) {
+pub fn refuse_mix_ups(list: [Line<Station>], register: Register) {
   // This comes first, since it explains why two districts that look the same differ.
   refuse_new_odd_names(list, register)
   refuse_headers(list, register)
@@ -35,30 +33,29 @@ pub fn refuse_mix_ups(list: [Entry], register: Register) {
 }
 
 // This isn't a rule of Name, since an archive may have such names already.
-fn refuse_new_odd_names(list: [Entry], register: Register) {
-  claim succeeds == every entry in list {
-    (is_plain(entry.station.name) or register.districts.has(entry.station.name))
-      and (is_plain(entry.station.district)
-        or register.districts.values().has(entry.station.district))
+fn refuse_new_odd_names(list: [Line<Station>], register: Register) {
+  claim succeeds == every line in list {
+    (is_plain(line.row.name) or register.districts.has(line.row.name))
+      and (is_plain(line.row.district) or register.districts.values().has(line.row.district))
   }
 
   known_districts = Set.of(register.districts.values())
-  for entry in list {
-    Station { name, district } = entry.station
-    if not register.districts.has(name) { refuse_odd_space(entry.line, "station", name) }
-    if not known_districts.has(district) { refuse_odd_space(entry.line, "district", district) }
+  for line in list {
+    Station { name, district } = line.row
+    if not register.districts.has(name) { refuse_odd_space(line.number, "station", name) }
+    if not known_districts.has(district) { refuse_odd_space(line.number, "district", district) }
   }
 }
 
 // The joiners U+200C and U+200D have no width either, but Indian scripts need them.
-fn refuse_odd_space(line: Int, column: Str, name: Str) {
+fn refuse_odd_space(line_number: Int, column: Str, name: Str) {
   claim succeeds == is_plain(name)
 
   for c in name.chars {
     if c is '\u{200b}' | '\u{feff}' or (c.is_space() and c > '\u{7f}') {
       code = "U+{Int(c).hex(4).upper_ascii()}"
       fail BadInput.bad_line(
-        line,
+        line_number,
         "{column}: holds {code}, which looks like a space or like nothing",
       )
     }
@@ -66,43 +63,39 @@ fn refuse_odd_space(line: Int, column: Str, name: Str) {
 }
 
 // Lists that are joined together have a header in the middle, and a station can never be removed.
-fn refuse_headers(list: [Entry], register: Register) {
-  claim succeeds == every entry in list {
-    not is_heading(entry.station.name) or register.districts.has(entry.station.name)
+fn refuse_headers(list: [Line<Station>], register: Register) {
+  claim succeeds == every line in list {
+    not is_heading(line.row.name) or register.districts.has(line.row.name)
   }
 
-  for entry in list {
-    name = entry.station.name
+  for line in list {
+    name = line.row.name
     if ["station", "district"].any(column => name.equals_no_case_ascii(column))
         and not register.districts.has(name) {
       reason = "station: {name} is a column's name, so this line looks like a header"
-      fail BadInput.bad_line(entry.line, reason)
+      fail BadInput.bad_line(line.number, reason)
     }
   }
 }
 
 // They'd be two gauges with one name, whose readings would replace each other.
-fn refuse_two_districts(list: [Entry]) {
+fn refuse_two_districts(list: [Line<Station>]) {
   claim succeeds == every a in list {
-    every b in list {
-      a.station.name != b.station.name or a.station.district == b.station.district
-    }
+    every b in list { a.row.name != b.row.name or a.row.district == b.row.district }
   }
 
   var districts = Map<Name, Name>()
-  for at, entry in list {
-    invariant every seen in list[..at] { districts.get(seen.station.name) == seen.station.district }
+  for at, line in list {
+    invariant every seen in list[..at] { districts.get(seen.row.name) == seen.row.district }
     invariant every name, district in districts {
-      any seen in list {
-        seen.station.name == name and seen.station.district == district
-      }
+      any seen in list { seen.row.name == name and seen.row.district == district }
     }
 
-    Station { name, district } = entry.station
+    Station { name, district } = line.row
     earlier = districts.get_or_insert(name, district)
     if earlier != district {
       reason = "the station {name} is listed under both {earlier} and {district}"
-      fail BadInput.bad_line(entry.line, reason)
+      fail BadInput.bad_line(line.number, reason)
     }
   }
 }

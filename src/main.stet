@@ -1,13 +1,14 @@
 import cli
 import io
 import system
-import ./archive { GaugeReport }
+import ./archive
 import ./bulletin
 import ./folders
 import ./listing
 import ./period { Period }
 import ./register_files
 import ./reports
+import ./sheet
 import ./spells { Threshold }
 import ./stations { Filter }
 import ./tables { Output }
@@ -88,7 +89,7 @@ fn register(folder: Path, file: Path?, edit output: Output) {
 }
 
 fn record(folder: Path, file: Path?, edit output: Output) {
-  receipt = archive.record(folder, tables.read<GaugeReport>(file, optional: ["district"]))
+  receipt = archive.record(folder, sheet.read(file))
   output.add("{receipt.new} new, {receipt.corrected} corrected, {receipt.confirmed} confirmed\n")
 }
 

@@ -45,6 +45,19 @@ pub fn Register.all(self) -> List<(StationNumber, Station)> {
   numbered
 }
 
+// Returns the number and the district of the station with this name.
+pub fn Register.find(self, name: Name) -> (StationNumber, Str)? {
+  claim (result is none) == not @districts.has(name)
+  claim if result is some((number, district)) {
+    @districts.get(name) is some(present)
+      and district == present
+      and @has(number, Station { name, district: present })
+  }
+
+  at = try @districts.position(name)
+  (StationNumber(at), @districts.value_at(at))
+}
+
 // Chooses the stations that are named, and those in the named districts. With no names, it's all.
 pub data Filter {
   stations: List<Text>,   // just this station

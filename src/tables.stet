@@ -14,15 +14,11 @@ pub BadInput is Shown {
   }
 }
 
-// Reads a CSV that has a header, from standard input if there's no file. Each row comes with the
-// number of its line. The header may lack the columns that are `optional`.
-pub fn read<T: csv.Csv + Owned>(file: Path?, optional: [Str]) -> List<(Int, T)> {
-  var records = List<(Int, T)>()
-  each_row<T>(file, optional, (line, take record) => records.push((line, record)))
-  records
-}
+// One row of an input, and the number of its line, which a refusal gives.
+pub data Line<T> { number: Int, row: T }
 
-// Reads it in the same way, and gives each row to `handle`.
+// Reads a CSV that has a header, from standard input if there's no file, and gives each row to
+// `handle` with the number of its line. The header may lack the columns that are `optional`.
 pub fn each_row<T: csv.Csv + Owned>(
   file: Path?,
   optional: [Str] = [],

@@ -18,11 +18,11 @@ table Remark   | written: Str       | is_one_line: Bool {
 }
 
 // A line has its own number, between two remarks.
-type Line = blank | row(Remark, Remark)
+type InputLine = blank | row(Remark, Remark)
 
 test "each line is a row of its own, or the input is refused where a cell runs on" (
   heading: Remark,
-  lines: List<Line>,
+  lines: List<InputLine>,
   has_cr_lf: Bool,
 ) {
   ending = if has_cr_lf { "\r\n" } else { "\n" }

@@ -155,6 +155,16 @@ test "a reading's district has to be exactly the present one, or blank" with sce
   })
 }
 
+test "an unknown station is named before any wrong district, and then the first of those"
+    with scenarios {
+  sheet = "station,district,date,mm\nKarad,Bidar,2026-07-01,0\nBaramati,Satara,2026-07-01,0\n"
+  with_archive(() => {
+    expect refusal("record", "{sheet}Wai,Satara,2026-07-01,0\n")
+      == "the station Wai isn't registered"
+    expect refusal("record", sheet).starts_with("line 2: the station Karad ")
+  })
+}
+
 const open_quote = "a quote isn't closed on this line, and no cell may hold a line break"
 
 test "ditto marks don't swallow a line" with scenarios {
