@@ -1,150 +1,16 @@
-// An archive is a folder with two copies of the register, and each year's files.
-import io
+// Reads days for the reports. An archive is a folder with two copies of the register, and each
+// year's files.
 import time { Date, Year }
 import ./folders { Locked }
 import ./layout { StationNumber }
-import ./listing
 import ./pair { Day }
 import ./period { Period }
 import ./register_files
-import ./revisions
-import ./sheet
+import ./repairs
 import ./stations { Register, Station }
 import ./stored { Stored }
-import ./tables { Line }
 import ./tally { Tally }
-import ./year_files { Receipt, YearFiles }
-
-// Creates the archive if it's new.
-pub fn register_stations(path: Path, list: [Line<Station>]) -> List<stations.Change> {
-  // Every line of the list is true of the register that's saved.
-  claim before register_files.save(_, saved) {
-    every line in list { saved.districts.get(line.row.name) == line.row.district }
-  }
-
-  // Each name that's saved has no odd space, unless the archive had it already.
-  claim before register_files.save(_, saved) {
-    every name, district in saved.districts {
-      (listing.is_plain(name)
-          or any register_files.load(_) returned had { had.districts.has(name) })
-        and (listing.is_plain(district)
-          or any register_files.load(_) returned had { had.districts.values().has(district) })
-    }
-  }
-
-  // No header becomes a station, whatever its capitals or the order of its two columns.
-  claim before register_files.save(_, saved) {
-    every name, _ in saved.districts {
-      not listing.is_heading(name)
-        or any register_files.load(_) returned had { had.districts.has(name) }
-    }
-  }
-
-  // A list that's refused leaves no new folder behind.
-  if not io.exists(path) { listing.refuse_mix_ups(list, Register.new()) }
-
-  io.make_folders(path)
-  folder = folders.lock_to_edit(path)
-  var register = register_files.load(folder) catch register_files.Problem.no_register {
-    Register.new()
-  }
-
-  register_files.refuse_lost_stations(folder, register)
-  listing.refuse_mix_ups(list, register)
-
-  changes = list.map(line => register.put(line.row))
-  register_files.save(folder, register)
-  changes
-}
-
-// Stores a sheet's readings. If a line names an unknown station or the wrong district, none is
-// stored.
-pub fn record(path: Path, lines: [Line<sheet.Row>]) -> Receipt {
-  // Nothing is written unless each line's station is in the district that the line gives.
-  claim before YearFiles.record(_, _, _, _) { match_the_register(lines) }
-  claim before revisions.reserve(_) { match_the_register(lines) }
-  claim before register_files.save(_, _) { match_the_register(lines) }
-
-  claim before YearFiles.record(_, _, used, _) { revisions.reserve(_) returned used }
-  claim never uses files except [
-    files.read,
-    folders.lock_to_edit,
-    register_files.save,
-    revisions.reserve,
-    YearFiles.record,
-  ]
-  claim if succeeds { YearFiles.record never failed }
-
-  // A station gets no cells while only one copy of the register says whose they are.
-  claim before YearFiles.record(_, _, _, _) {
-    register_files.is_saved_twice returned true or register_files.save returned _
-  }
-
-  folder = folders.lock_to_edit(path)
-  register = register_files.load(folder)
-  by_year = sheet.place(lines, register)
-  if not register_files.is_saved_twice(folder) {
-    register_files.refuse_lost_stations(folder, register)
-    register_files.save(folder, register)
-  }
-
-  revision = revisions.reserve(folder)
-  var receipt = Receipt {}
-  for year, cells in by_year {
-    YearFiles { folder, year }.record(cells, revision, edit receipt)
-  }
-
-  receipt
-}
-
-spec fn match_the_register(lines: [Line<sheet.Row>]) -> Bool {
-  any register_files.load(_) returned register { sheet.has_true_districts(lines, register) }
-}
-
-pub type Part = register | year(Year)
-
-pub Part is Shown {
-  fn text(self) -> Text {
-    match self {
-      :register => "the register"
-      :year(year) => "{year}"
-    }
-  }
-}
-
-fn parts_to_repair(folder: Locked) -> List<Part> {
-  var parts = List<Part>()
-  if not register_files.is_saved_twice(folder) { parts.push(:register) }
-  for year in year_files.years_in(folder) {
-    if (YearFiles { folder, year }).needs_repair() { parts.push(:year(year)) }
-  }
-
-  parts
-}
-
-// Gives everything two equal copies again, and returns the parts that needed it.
-pub fn repair(path: Path) -> List<Part> {
-  claim never uses files except [
-    files.read,
-    folders.lock_to_edit,
-    register_files.save,
-    YearFiles.repair,
-  ]
-
-  folder = folders.lock_to_edit(path)
-  register = register_files.load(folder)
-  register_files.refuse_lost_stations(folder, register)
-
-  parts = parts_to_repair(folder)
-  for part in parts {
-    match part {
-      :register => register_files.save(folder, register)
-      :year(year) => YearFiles { folder, year }.repair()
-    }
-  }
-
-  parts
-}
+import ./year_files { YearFiles }
 
 // An archive that's open for reading. Nothing in it changes until this is dropped.
 pub type Archive { folder: Locked, pub readonly register: Register }
@@ -273,4 +139,4 @@ pub spec fn Archive.adds_up(
 }
 
 pub fn Archive.years(self) -> List<Year> { year_files.years_in(@folder) }
-pub fn Archive.parts_to_repair(self) -> List<Part> { parts_to_repair(@folder) }
+pub fn Archive.parts_to_repair(self) -> List<repairs.Part> { repairs.parts_to_repair(@folder) }

@@ -6,7 +6,10 @@ import ./bulletin
 import ./folders
 import ./listing
 import ./period { Period }
+import ./recording
 import ./register_files
+import ./registration
+import ./repairs
 import ./reports
 import ./sheet
 import ./spells { Threshold }
@@ -83,26 +86,26 @@ claim before register_files.save(folder, _) {
 }
 
 fn register(folder: Path, file: Path?, edit output: Output) {
-  changes = archive.register_stations(folder, listing.read(file))
+  changes = registration.register_stations(folder, listing.read(file))
   counts = stations.Change.all.map(kind => "{changes.count(change => change == kind)} {kind.name}")
   output.add("{counts.join(", ")}\n")
 }
 
 fn record(folder: Path, file: Path?, edit output: Output) {
-  receipt = archive.record(folder, sheet.read(file))
+  receipt = recording.record(folder, sheet.read(file))
   output.add("{receipt.new} new, {receipt.corrected} corrected, {receipt.confirmed} confirmed\n")
 }
 
-fn names_of(parts: [archive.Part]) -> Text { parts.map(part => part.text()).join(", ") }
+fn names_of(parts: [repairs.Part]) -> Text { parts.map(part => part.text()).join(", ") }
 
 // Returns the parts that need a repair.
-fn check(source: archive.Archive, edit output: Output) -> List<archive.Part> {
+fn check(source: archive.Archive, edit output: Output) -> List<repairs.Part> {
   reports.print_years(source, edit output)
   source.parts_to_repair()
 }
 
 fn repair(folder: Path, edit output: Output) {
-  parts = archive.repair(folder)
+  parts = repairs.repair(folder)
   output.add(if parts.is_empty() { "nothing to repair\n" } else { "repaired {names_of(parts)}\n" })
 }
 
@@ -114,7 +117,7 @@ fn run(folder: Path, command: Command) -> u8 {
   // No command has a second folder, which could be another archive's.
   claim folders.lock_to_read.calls.size + folders.lock_to_edit.calls.size <= 1
 
-  var output = Output.new(), to_repair = List<archive.Part>()
+  var output = Output.new(), to_repair = List<repairs.Part>()
   match command {
     :register(file) => register(folder, file?.path(), edit output)
     :stations => reports.print_stations(archive.read_register(folder), edit output)
