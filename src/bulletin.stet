@@ -236,14 +236,14 @@ pub proof fn verdicts_are_honest(
   claim if row.category is :no_rain {
     every readings in gauges {
       every day in readings {
-        day is :measured(reading) and reading.amount == :mm(0) and not reading.is_fallback
+        day is :recorded(reading) and reading.amount == :mm(0) and not reading.is_fallback
       }
     }
   }
 
   claim if row.certainty is :exact {
     every readings in gauges {
-      every day in readings { day is :measured(reading) and not reading.is_fallback }
+      every day in readings { day is :recorded(reading) and not reading.is_fallback }
     }
   }
 
@@ -257,10 +257,10 @@ pub proof fn cover_counts_every_gauge(day: DistrictDay, min_cover: Percent, gaug
   require day.tally.counts(gauges), gauges.size > 0
 
   claim meets(day, min_cover)
-    == (100 * gauges.count(one => one is :measured(_)) >= min_cover * gauges.size)
+    == (100 * gauges.count(one => one is :recorded(_)) >= min_cover * gauges.size)
 
   spec readings = day.tally.measured + day.tally.fallback
-  prove readings == gauges.count(one => one is :measured(_))
+  prove readings == gauges.count(one => one is :recorded(_))
   prove readings + day.tally.never_reported + day.tally.damaged == gauges.size
 }
 

@@ -34,9 +34,9 @@ pub spec fn Margin.sums_up(
       (if 1 <= distance <= min(@dry + 1, seen) { is_dry(day, dry_below) == (distance <= @dry) })
         and (if 1 <= distance < @size { not is_wet(day, dry_below) })
         and (if 1 <= distance and distance == @size {
-          day is :measured(_) and is_wet(day, dry_below) == @ends_wet
+          day is :recorded(_) and is_wet(day, dry_below) == @ends_wet
         })
-        and (if @size < distance <= seen and not @ends_wet { day is not :measured(_) })
+        and (if @size < distance <= seen and not @ends_wet { day is not :recorded(_) })
     }
 }
 
@@ -66,7 +66,7 @@ pub fn Margin.extend(edit self, days: [Day], side: Side, gap: Size, dry_below: T
 
     if @ends_wet { return }
     day = days[if side is :before { days.size - 1 - step } else { step }]
-    :measured(reading) = day else continue
+    :recorded(reading) = day else continue
 
     @size = gap + step + 1
     @ends_wet = reading.amount.rain() >= dry_below

@@ -3,26 +3,26 @@
 import ./cell { Address, Cell, Reading }
 import ./rainfall { Amount }
 
-// What the archive knows about one day at one station.
-pub type Day = measured(Reading) | never_reported | damaged
+// What the archive knows about one day at one station. A recorded day may be a fallback.
+pub type Day = recorded(Reading) | never_reported | damaged
 
 pub fn Day.amount(self) -> Amount? {
   claim (result is none) == (self is :never_reported | :damaged)
-  claim if self is :measured(reading) { result == reading.amount }
+  claim if self is :recorded(reading) { result == reading.amount }
 
-  if self is :measured(reading) { reading.amount } else { none }
+  if self is :recorded(reading) { reading.amount } else { none }
 }
 
-// How a day is shown. A fallback is a measured day too.
+// How a day is shown. A recorded day is `measured` unless it's a fallback.
 pub type Status = measured | fallback | never_reported | damaged
 
 pub fn Day.status(self) -> Status {
-  claim (result is :fallback) == (self is :measured(reading) and reading.is_fallback)
+  claim (result is :fallback) == (self is :recorded(reading) and reading.is_fallback)
   claim (result is :never_reported) == (self is :never_reported)
   claim (result is :damaged) == (self is :damaged)
 
   match self {
-    :measured(reading) => if reading.is_fallback { :fallback } else { :measured }
+    :recorded(reading) => if reading.is_fallback { :fallback } else { :measured }
     :never_reported => :never_reported
     :damaged => :damaged
   }
@@ -33,10 +33,10 @@ pub data Pair { first: Cell, second: Cell }
 pub fn Pair.classify(self, address: Address) -> Day {
   claim never panics
 
-  // A day is measured exactly if a copy passes its check, and its amount is that copy's.
-  claim (result is :measured(_))
+  // A day is recorded exactly if a copy passes its check, and its amount is that copy's.
+  claim (result is :recorded(_))
     == (@first.decode(address) is :intact(_) or @second.decode(address) is :intact(_))
-  claim if result is :measured(reading) {
+  claim if result is :recorded(reading) {
     (@first.decode(address) is :intact(first) and first.amount == reading.amount)
       or (@second.decode(address) is :intact(second) and second.amount == reading.amount)
   }
@@ -44,13 +44,13 @@ pub fn Pair.classify(self, address: Address) -> Day {
   claim (result is :never_reported) == (@first == cell.zeros and @second == cell.zeros)
 
   // The first copy may have held a correction, so its loss doesn't go unmarked.
-  claim if result is :measured(reading) and @first.decode(address) is not :intact(_) {
+  claim if result is :recorded(reading) and @first.decode(address) is not :intact(_) {
     reading.is_fallback
   }
 
   // Of two intact copies that differ, the later revision counts. A tie leaves the day in doubt.
   claim if @first.decode(address) is :intact(first) and @second.decode(address) is :intact(second) {
-    (if first.revision > second.revision { result == :measured(first) })
+    (if first.revision > second.revision { result == :recorded(first) })
       and (if first.revision < second.revision { result.amount() == second.amount })
       and (if first.revision == second.revision and first != second {
         result.status() is :fallback
@@ -59,12 +59,12 @@ pub fn Pair.classify(self, address: Address) -> Day {
 
   match (@first.decode(address), @second.decode(address)) {
     (:intact(first), :intact(second)) if first == second or first.revision > second.revision =>
-      :measured(first)
-    (_, :intact(second)) => :measured(Reading { ..second, is_fallback: true })
+      :recorded(first)
+    (_, :intact(second)) => :recorded(Reading { ..second, is_fallback: true })
     // A rebuild found no copy, so this one may have come from a backup since.
     (:intact(first), _) if @second == cell.tombstone =>
-      :measured(Reading { ..first, is_fallback: true })
-    (:intact(first), _) => :measured(first)
+      :recorded(Reading { ..first, is_fallback: true })
+    (:intact(first), _) => :recorded(first)
     (:blank, :blank) => :never_reported
     else => :damaged
   }
@@ -75,7 +75,7 @@ pub fn Day.to_cell(self, address: Address) -> Cell {
   claim Pair { first: result, second: result }.classify(address) == self
 
   match self {
-    :measured(reading) => cell.encode(reading, address)
+    :recorded(reading) => cell.encode(reading, address)
     :never_reported => cell.zeros
     :damaged => cell.tombstone
   }
@@ -95,16 +95,16 @@ pub OutOfRevisions is Shown {
 // repeated amount gets that revision too, since a backup may have another amount from in between.
 pub fn Day.after_report(self, amount: Amount, revision: u32) -> Day {
   claim if succeeds {
-    result is :measured(reading) and reading.amount == amount and not reading.is_fallback
+    result is :recorded(reading) and reading.amount == amount and not reading.is_fallback
   } else {
-    self is :measured(reading) and reading.revision == u32.max_value()
+    self is :recorded(reading) and reading.revision == u32.max_value()
   }
 
-  :measured(earlier) = self else return :measured(Reading { amount, revision })
+  :recorded(earlier) = self else return :recorded(Reading { amount, revision })
 
   // The run's revision is only behind the cell's if the count was lost and the clock went back.
   next = earlier.revision.checked_add(1) else fail OutOfRevisions {}
-  :measured(Reading { amount, revision: max(revision, next) })
+  :recorded(Reading { amount, revision: max(revision, next) })
 }
 
 // A cell from an earlier run, put back on either side, doesn't undo a report. That holds whatever
@@ -129,7 +129,7 @@ pub proof fn stale_copy_undoes_nothing(
 // Nor does such a cell take a damaged day or a fallback off the list to request again.
 pub proof fn stale_copy_settles_no_doubt(day: Day, stale: Cell, address: Address) {
   require day.status() is :damaged | :fallback
-  require if day is :measured(current) and stale.decode(address) is :intact(reading) {
+  require if day is :recorded(current) and stale.decode(address) is :intact(reading) {
     reading.revision <= current.revision
   }
 

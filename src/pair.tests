@@ -14,40 +14,40 @@ test "without an intact copy there's no reading" {
 
 test "a torn correction falls back to the earlier copy" {
   expect classify(each(cell.zeros, garbage), holding(earlier))
-    == :measured(Reading { ..earlier, is_fallback: true })
+    == :recorded(Reading { ..earlier, is_fallback: true })
 }
 
 test "a correction stands once its first copy is whole" {
   second = each(holding(earlier), garbage, cell.zeros, holding(later))
-  expect classify(holding(later), second) == :measured(later)
+  expect classify(holding(later), second) == :recorded(later)
 }
 
 test "a stale first copy, as from an old backup, doesn't undo a correction" {
   expect classify(holding(earlier), holding(later))
-    == :measured(Reading { ..later, is_fallback: true })
+    == :recorded(Reading { ..later, is_fallback: true })
 }
 
 test "a stale copy doesn't hide that a correction may have been lost" {
   doubted = Reading { ..earlier, is_fallback: true }
-  expect classify(holding(earlier), holding(doubted)) == :measured(doubted)
-  expect classify(holding(doubted), holding(earlier)) == :measured(doubted)
+  expect classify(holding(earlier), holding(doubted)) == :recorded(doubted)
+  expect classify(holding(doubted), holding(earlier)) == :recorded(doubted)
 }
 
 test "a report fills a gap, corrects a reading or confirms a fallback" {
-  expect each(Day.never_reported, Day.damaged).after_report(:mm(0), 1) == :measured(earlier)
-  expect Day.measured(earlier).after_report(:mm(0), 1)
-    == :measured(Reading { amount: :mm(0), revision: 2 })
-  expect Day.measured(earlier).after_report(:mm(12.5), 1) == :measured(later)
-  expect Day.measured(Reading { ..earlier, is_fallback: true }).after_report(:mm(0), 1)
-    == :measured(Reading { amount: :mm(0), revision: 2 })
+  expect each(Day.never_reported, Day.damaged).after_report(:mm(0), 1) == :recorded(earlier)
+  expect Day.recorded(earlier).after_report(:mm(0), 1)
+    == :recorded(Reading { amount: :mm(0), revision: 2 })
+  expect Day.recorded(earlier).after_report(:mm(12.5), 1) == :recorded(later)
+  expect Day.recorded(Reading { ..earlier, is_fallback: true }).after_report(:mm(0), 1)
+    == :recorded(Reading { amount: :mm(0), revision: 2 })
 }
 
 test "a report has its run's revision" {
-  day = each(Day.never_reported, Day.damaged, Day.measured(earlier))
-  expect day.after_report(:mm(40), 9) == :measured(Reading { amount: :mm(40), revision: 9 })
+  day = each(Day.never_reported, Day.damaged, Day.recorded(earlier))
+  expect day.after_report(:mm(40), 9) == :recorded(Reading { amount: :mm(40), revision: 9 })
 }
 
 test "a revision doesn't wrap around" {
   last = Reading { amount: :mm(0), revision: u32.max_value() }
-  expect Day.measured(last).after_report(:mm(1), 1) fails OutOfRevisions {}
+  expect Day.recorded(last).after_report(:mm(1), 1) fails OutOfRevisions {}
 }

@@ -146,7 +146,7 @@ data TotalRow is csv.Csv {
 }
 
 spec fn TotalRow.sums_up(self, days: [Day]) -> Bool {
-  @total_mm.units == days.sum(day => tally.measured_tenths(day))
+  @total_mm.units == days.sum(day => tally.recorded_tenths(day))
     and @measured == days.count(day => tally.is_certain(day))
     and @fallback == days.count(day => tally.is_fallback(day))
     and @never_reported == days.count(day => day is :never_reported)

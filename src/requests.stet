@@ -25,7 +25,7 @@ pub fn find(days: [Day]) -> List<Request> {
   found
 }
 
-spec fn is_certain(day: Day) -> Bool { day is :measured(reading) and not reading.is_fallback }
+spec fn is_certain(day: Day) -> Bool { day is :recorded(reading) and not reading.is_fallback }
 
 spec fn covers(found: [Request], at: Int) -> Bool {
   any request in found { request.start <= at < request.end }

@@ -6,8 +6,8 @@ import ./tally
 // A day with less rain than this is dry.
 pub type Threshold = Millimeters where it > 0, "has to be above 0"
 
-// Days `start..end` were all measured dry. If every missing day was dry too, the spell really took
-// `earliest_start..latest_end`. Spells with only missing days between them share that range.
+// Days `start..end` were all recorded as dry. If every missing day was dry too, the spell really
+// took `earliest_start..latest_end`. Spells with only missing days between them share that range.
 pub data Spell {
   earliest_start: Size,
   start: Size,
@@ -42,7 +42,7 @@ pub fn find(days: [Day], dry_below: Threshold) -> List<Spell> {
   }
 
   claim every at in 0..days.size {
-    if days[at] is :measured(reading) and reading.amount is :trace | :mm(0) { covers(result, at) }
+    if days[at] is :recorded(reading) and reading.amount is :trace | :mm(0) { covers(result, at) }
   }
 
   var found = List<Spell>(), next: Size = 0, earliest_start: Size = 0, latest_end: Size = 0
@@ -110,11 +110,11 @@ fn skip_to_wet_day(days: [Day], from: Size, dry_below: Threshold) -> Size {
 }
 
 pub spec fn is_dry(day: Day, dry_below: Threshold) -> Bool {
-  day is :measured(reading) and reading.amount.rain() < dry_below
+  day is :recorded(reading) and reading.amount.rain() < dry_below
 }
 
 pub spec fn is_wet(day: Day, dry_below: Threshold) -> Bool {
-  day is :measured(reading) and reading.amount.rain() >= dry_below
+  day is :recorded(reading) and reading.amount.rain() >= dry_below
 }
 
 pub spec fn covers(found: [Spell], at: Int) -> Bool {
@@ -144,15 +144,15 @@ spec fn fallbacks_before(days: [Day], end: Int) -> Int {
 
 pub proof fn no_fallback_goes_uncounted(spell: Spell, days: [Day], dry_below: Threshold, at: Size) {
   require is_spell(spell, days, dry_below), spell.earliest_start - 1 <= at <= spell.latest_end
-  require days.get(at) is some(:measured(reading)) and reading.is_fallback
+  require days.get(at) is some(:recorded(reading)) and reading.is_fallback
 
   claim spell.fallbacks > 0
 }
 
-// `was_dry` is one way that the weather could really have gone: it agrees with every measured day.
+// `was_dry` is one way that the weather could really have gone: it agrees with every recorded day.
 spec fn is_possible(was_dry: [Bool], days: [Day], dry_below: Threshold) -> Bool {
   was_dry.size == days.size and every at in 0..days.size {
-    if days[at] is :measured(reading) { was_dry[at] == (reading.amount.rain() < dry_below) }
+    if days[at] is :recorded(reading) { was_dry[at] == (reading.amount.rain() < dry_below) }
   }
 }
 

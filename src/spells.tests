@@ -5,8 +5,8 @@ fn days_of(sketch: Str) -> List<Day> {
   sketch.bytes.map(symbol => match symbol {
     '.' => Day.never_reported
     'x' => Day.damaged
-    'T' => Day.measured(Reading { amount: :trace, revision: 1 })
-    else => Day.measured(Reading { amount: :mm(Millimeters(symbol - '0')), revision: 1 })
+    'T' => Day.recorded(Reading { amount: :trace, revision: 1 })
+    else => Day.recorded(Reading { amount: :mm(Millimeters(symbol - '0')), revision: 1 })
   })
 }
 

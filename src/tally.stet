@@ -35,7 +35,7 @@ pub fn Tally.certainty(self) -> Certainty {
 }
 
 pub fn Tally.add(edit self, days: [Day]) {
-  claim @rain.units == (old @rain).units + days.sum(day => measured_tenths(day))
+  claim @rain.units == (old @rain).units + days.sum(day => recorded_tenths(day))
   claim (@certainty() is :exact)
     == ((old self).certainty() is :exact and every day in days { is_certain(day) })
   claim (@certainty() is :provisional)
@@ -72,7 +72,7 @@ pub fn add_one_to_each(edit tallies: [Tally], days: [Day]) {
 }
 
 pub spec fn Tally.is_one_more(self, before: Tally, day: Day) -> Bool {
-  @rain.units == before.rain.units + measured_tenths(day)
+  @rain.units == before.rain.units + recorded_tenths(day)
     and @measured == before.measured + Int(is_certain(day))
     and @fallback == before.fallback + Int(is_fallback(day))
     and @never_reported == before.never_reported + Int(day is :never_reported)
@@ -81,17 +81,17 @@ pub spec fn Tally.is_one_more(self, before: Tally, day: Day) -> Bool {
 }
 
 // A trace has none.
-pub spec fn measured_tenths(day: Day) -> Int {
-  if day is :measured(reading) and reading.amount is :mm(rain) { rain.units } else { 0 }
+pub spec fn recorded_tenths(day: Day) -> Int {
+  if day is :recorded(reading) and reading.amount is :mm(rain) { rain.units } else { 0 }
 }
 
-pub spec fn is_certain(day: Day) -> Bool { day is :measured(reading) and not reading.is_fallback }
-pub spec fn is_fallback(day: Day) -> Bool { day is :measured(reading) and reading.is_fallback }
-pub spec fn is_trace(day: Day) -> Bool { day is :measured(reading) and reading.amount is :trace }
+pub spec fn is_certain(day: Day) -> Bool { day is :recorded(reading) and not reading.is_fallback }
+pub spec fn is_fallback(day: Day) -> Bool { day is :recorded(reading) and reading.is_fallback }
+pub spec fn is_trace(day: Day) -> Bool { day is :recorded(reading) and reading.amount is :trace }
 
 // This is the tally of just these days.
 pub spec fn Tally.counts(self, days: [Day]) -> Bool {
-  @rain.units == days.sum(day => measured_tenths(day))
+  @rain.units == days.sum(day => recorded_tenths(day))
     and @measured == days.count(day => is_certain(day))
     and @fallback == days.count(day => is_fallback(day))
     and @never_reported == days.count(day => day is :never_reported)
@@ -103,7 +103,7 @@ pub spec fn Tally.counts(self, days: [Day]) -> Bool {
 pub proof fn total_is_honest(sum: Tally, days: [Day], tenths_that_fell: [Size]) {
   require sum.counts(days), tenths_that_fell.size == days.size
   require every at, day in days {
-    if is_certain(day) { tenths_that_fell[at] == measured_tenths(day) }
+    if is_certain(day) { tenths_that_fell[at] == recorded_tenths(day) }
   }
 
   claim if sum.certainty() is :exact { tenths_that_fell.sum() == sum.rain.units }
@@ -112,7 +112,7 @@ pub proof fn total_is_honest(sum: Tally, days: [Day], tenths_that_fell: [Size]) 
 
 // Wherever a trace is among the days, it's one more reading, with no more rain and no more gaps.
 pub proof fn trace_is_a_reading_of_nothing(sum: Tally, days: [Day], at: Size, others: Tally) {
-  require days.get(at) is some(:measured(reading)) and reading.amount is :trace
+  require days.get(at) is some(:recorded(reading)) and reading.amount is :trace
   require sum.counts(days), others.counts(days[..at] + days[at + 1..])
 
   claim sum.rain == others.rain
@@ -124,12 +124,12 @@ pub proof fn trace_is_a_reading_of_nothing(sum: Tally, days: [Day], at: Size, ot
 pub proof fn depth_ignores_missing_days(sum: Tally, days: [Day]) {
   require sum.counts(days)
 
-  spec readings = days.filter(day => day is :measured(_))
+  spec readings = days.filter(day => day is :recorded(_))
   claim (sum.depth() is none) == readings.is_empty()
   claim if sum.depth() is some(depth) {
-    depth.units == rounded(readings.sum(day => measured_tenths(day)), readings.size)
+    depth.units == rounded(readings.sum(day => recorded_tenths(day)), readings.size)
   }
 
   prove sum.measured + sum.fallback == readings.size
-  prove sum.rain.units == readings.sum(day => measured_tenths(day))
+  prove sum.rain.units == readings.sum(day => recorded_tenths(day))
 }

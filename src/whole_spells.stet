@@ -52,8 +52,8 @@ pub fn find(
   claim every history: List<Day> {
     if succeeds and is_history(history, years, station) {
       Period { from, to } = result.span
-      (from == span.from or (from < span.from and history[position_of(from)] is :measured(_)))
-        and (to == span.to or (to > span.to and history[position_of(to)] is :measured(_)))
+      (from == span.from or (from < span.from and history[position_of(from)] is :recorded(_)))
+        and (to == span.to or (to > span.to and history[position_of(to)] is :recorded(_)))
     }
   }
 
@@ -133,7 +133,7 @@ fn read_margin(
 spec fn is_history(history: [Day], years: [Year], station: StationNumber) -> Bool {
   history.size == 3_652_425
     and (every at, day in history {
-      if day is :measured(_) { period.is_in_years(years, at) }
+      if day is :recorded(_) { period.is_in_years(years, at) }
     })
     and every Archive.days(_, number, asked) returned days {
       number != station or days == history[position_of(asked.from)..position_of(asked.to) + 1]
@@ -145,9 +145,9 @@ spec fn is_history(history: [Day], years: [Year], station: StationNumber) -> Boo
 spec fn is_whole(spell: Spell, history: [Day], start: Int, end: Int, dry_below: Threshold) -> Bool {
   0 <= start <= end <= history.size
     and spells.is_spell(spell, history[start..end], dry_below)
-    and (spell.earliest_start > 0 or every at in 0..start { history[at] is not :measured(_) })
+    and (spell.earliest_start > 0 or every at in 0..start { history[at] is not :recorded(_) })
     and (start + spell.latest_end < end
-      or every at in end..history.size { history[at] is not :measured(_) })
+      or every at in end..history.size { history[at] is not :recorded(_) })
 }
 
 // A spell with a wet day on each side is the same in any two reports that have one of its days.

@@ -139,7 +139,7 @@ fn Reader.block_count(self) -> Size {
 
 pub fn Reader.has_reading_from(self, start: CellIndex) -> Bool {
   for at in start..@block_count() * cells_per_block by cells_per_block {
-    if @days(at, cells_per_block).any(day => day is :measured(_)) { return true }
+    if @days(at, cells_per_block).any(day => day is :recorded(_)) { return true }
   }
 
   false
@@ -250,7 +250,7 @@ type Report = MapEntry<CellIndex, Amount>
 spec fn Block.has(self, report: Report, year: Year, revision: u32) -> Bool {
   @number == report.key / 256
     and cell.load(@bytes, report.key % 256).decode(address_of(year, report.key)) is :intact(reading)
-    and is_from(:measured(reading), report, revision)
+    and is_from(:recorded(reading), report, revision)
 }
 
 spec fn Block.keeps(self, at: Int, contents: Stored, year: Year) -> Bool {
@@ -261,7 +261,7 @@ spec fn Block.keeps(self, at: Int, contents: Stored, year: Year) -> Bool {
 }
 
 spec fn is_from(day: Day, report: Report, revision: u32) -> Bool {
-  day is :measured(reading)
+  day is :recorded(reading)
     and reading.amount == report.value
     and reading.revision >= revision
     and not reading.is_fallback

@@ -71,7 +71,7 @@ test "a repair restores both copies, and remembers what was damaged or fell back
   for index in [1, 3] { spoil("2026.first", index) }
   for index in [2, 3] { spoil("2026.second", index) }
   before = days(0, 1000)
-  expect before[1] is :measured(reading) and reading.is_fallback and before[3] == :damaged
+  expect before[1] is :recorded(reading) and reading.is_fallback and before[3] == :damaged
   expect needs_repair()
 
   repair()
