@@ -10,13 +10,14 @@ import ./stored { Stored }
 
 pub data YearFiles { folder: read Locked, year: Year }
 
-type Side = first | second
+// One of the year's two files.
+type Twin = first | second
 
 // This empty file is there from before a change begins until all of it is on the disk.
 const unfinished_mark = "unfinished"
 
 fn YearFiles.name(self, extension: Str) -> Text { "{@year.zero_pad(4)}.{extension}" }
-fn YearFiles.file_of(self, side: Side) -> Text { @folder.resolve(@name(side.name)) }
+fn YearFiles.file_of(self, twin: Twin) -> Text { @folder.resolve(@name(twin.name)) }
 
 // Returns the years that have a file in the folder, in order.
 pub fn years_in(folder: Locked) -> List<Year> {
@@ -27,7 +28,7 @@ pub fn years_in(folder: Locked) -> List<Year> {
 
 fn year_named_by(name: Str) -> Year? {
   (digits, some(extension)) = name.cut('.') else return none
-  is_ours = Side.from_name(extension) is not none or extension == unfinished_mark
+  is_ours = Twin.from_name(extension) is not none or extension == unfinished_mark
   if is_ours and digits.size == 4 { Year.of(try digits.parse_digits(10)) } else { none }
 }
 
@@ -385,27 +386,27 @@ fn YearFiles.is_unsafe_to_write(self, block_numbers: [Int]) -> Bool {
 
 fn YearFiles.write_both(self, blocks: [Block]) {
   // The earlier copies are left alone until the new ones are on the disk.
-  claim before YearFiles.write_side(_, side, _) {
-    side is :first or YearFiles.write_side(side: :first) returned _
+  claim before YearFiles.write_twin(_, twin, _) {
+    twin is :first or YearFiles.write_twin(twin: :first) returned _
   }
 
-  claim if succeeds { YearFiles.write_side(side: :second) returned _ }
-  claim before YearFiles.write_side(files, _, written) { files == self and written == blocks }
-  claim never uses files except [YearFiles.write_side]
+  claim if succeeds { YearFiles.write_twin(twin: :second) returned _ }
+  claim before YearFiles.write_twin(files, _, written) { files == self and written == blocks }
+  claim never uses files except [YearFiles.write_twin]
 
-  @write_side(:first, blocks)
-  @write_side(:second, blocks)
+  @write_twin(:first, blocks)
+  @write_twin(:second, blocks)
 }
 
-fn YearFiles.write_side(self, side: Side, blocks: [Block]) {
+fn YearFiles.write_twin(self, twin: Twin, blocks: [Block]) {
   claim before io.File.write_at(_, _, _) { io.File.sync never called }
-  claim if succeeds { is_synced(@folder.files.name_of(@file_of(side))) }
+  claim if succeeds { is_synced(@folder.files.name_of(@file_of(twin))) }
   claim before io.Folder.open_to_write(_, _, create, _, durable) { create and durable }
 
   // It writes each of these blocks in its place, and nothing else.
   claim never uses files except [io.Folder.open_to_write, io.File.write_at, io.File.sync]
   claim before io.File.write_at(file, at, bytes) {
-    file.name == @folder.files.name_of(@file_of(side))
+    file.name == @folder.files.name_of(@file_of(twin))
       and any block in blocks { at == 4096 * block.number and bytes == block.bytes }
   }
 
@@ -415,7 +416,7 @@ fn YearFiles.write_side(self, side: Side, blocks: [Block]) {
     }
   }
 
-  file = @folder.files.open_to_write(@file_of(side))
+  file = @folder.files.open_to_write(@file_of(twin))
   for block in blocks { file.write_at(block.number * block_size, block.bytes) }
   file.sync()
 }
@@ -449,8 +450,8 @@ pub fn YearFiles.repair(self) {
 // replaced by a new file, in which blocks that were never reported are left as holes.
 fn YearFiles.rebuild(self) {
   claim never uses files except [YearFiles.replace]
-  claim before YearFiles.replace(_, side) {
-    side is :first or YearFiles.replace(self, :first) returned _
+  claim before YearFiles.replace(_, twin) {
+    twin is :first or YearFiles.replace(self, :first) returned _
   }
 
   claim if succeeds { YearFiles.replace(self, :second) returned _ }
@@ -459,7 +460,7 @@ fn YearFiles.rebuild(self) {
   @replace(:second)
 }
 
-fn YearFiles.replace(self, side: Side) {
+fn YearFiles.replace(self, twin: Twin) {
   // Only the draft is removed or written.
   claim never uses files except [
     files.read,
@@ -476,7 +477,7 @@ fn YearFiles.replace(self, side: Side) {
 
   // All of it is on the disk before it replaces the old file.
   claim before io.Folder.rename(_, from, to, _, _) {
-    from == @name("draft") and to == @file_of(side) and is_synced(@folder.files.name_of(from))
+    from == @name("draft") and to == @file_of(twin) and is_synced(@folder.files.name_of(from))
   }
 
   claim if succeeds { io.Folder.rename(durable: true) returned _ }
@@ -488,10 +489,10 @@ fn YearFiles.replace(self, side: Side) {
 
   draft_name = @name("draft")
   @folder.files.remove(draft_name)
-  draft = @folder.files.create_new(draft_name, replacing: @file_of(side))
+  draft = @folder.files.create_new(draft_name, replacing: @file_of(twin))
   {
     @copy_days_to(take draft)
-    @folder.files.rename(draft_name, @file_of(side))
+    @folder.files.rename(draft_name, @file_of(twin))
   } catch e {
     @folder.files.remove(draft_name) catch _ {}  // The first failure is the one to report.
     fail e
