@@ -20,7 +20,7 @@ pub type Address = distinct u64
 
 pub data Reading {
   amount: Amount,
-  revision: u32,              // A later report has a higher one.
+  revision: u32,              // A later recording has a higher one.
   is_fallback: Bool = false,  // A later correction may have been lost.
 }
 

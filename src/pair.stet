@@ -91,9 +91,9 @@ pub OutOfRevisions is Shown {
   fn text(self) -> LogLine { "the archive has had as many revisions as a cell can count" }
 }
 
-// Returns the day after a gauge has reported this amount, in the run that has this revision. A
+// Returns the day after this amount has been recorded, in the run that has this revision. A
 // repeated amount gets that revision too, since a backup may have another amount from in between.
-pub fn Day.after_report(self, amount: Amount, revision: u32) -> Day {
+pub fn Day.after_recording(self, amount: Amount, revision: u32) -> Day {
   claim if succeeds {
     result is :recorded(reading) and reading.amount == amount and not reading.is_fallback
   } else {
@@ -107,23 +107,21 @@ pub fn Day.after_report(self, amount: Amount, revision: u32) -> Day {
   :recorded(Reading { amount, revision: max(revision, next) })
 }
 
-// A cell from an earlier run, put back on either side, doesn't undo a report. That holds whatever
-// the day was when the report came, even damaged, wiped or already at that amount.
+// A cell from an earlier run, put back on either side, doesn't undo a recording. That holds
+// whatever the day was beforehand, even damaged, wiped or already at that amount.
 pub proof fn stale_copy_undoes_nothing(
   day: Day,
   amount: Amount,
   revision: u32,
-  reported: Day,
+  updated: Day,
   stale: Cell,
   address: Address,
 ) {
-  require (day.after_report(amount, revision) == reported) catch _ { false }
+  require (day.after_recording(amount, revision) == updated) catch _ { false }
   require if stale.decode(address) is :intact(reading) { reading.revision < revision }
 
-  claim Pair { first: stale, second: reported.to_cell(address) }.classify(address).amount()
-    == amount
-  claim Pair { first: reported.to_cell(address), second: stale }.classify(address).amount()
-    == amount
+  claim Pair { first: stale, second: updated.to_cell(address) }.classify(address).amount() == amount
+  claim Pair { first: updated.to_cell(address), second: stale }.classify(address).amount() == amount
 }
 
 // Nor does such a cell take a damaged day or a fallback off the list to request again.
@@ -138,23 +136,24 @@ pub proof fn stale_copy_settles_no_doubt(day: Day, stale: Cell, address: Address
   claim Pair { first: twin, second: stale }.classify(address).status() is not :measured
 }
 
-// These are the states that a report takes a pair through. `torn` is any bytes that fail the check.
-pub proof fn interrupted_report_leaves_old_or_new(
+// These are the states that a recording takes a pair through. `torn` is any bytes that fail the
+// check.
+pub proof fn interrupted_recording_leaves_old_or_new(
   day: Day,
   amount: Amount,
   revision: u32,
-  reported: Day,
+  updated: Day,
   torn: Cell,
   address: Address,
 ) {
-  require (day.after_report(amount, revision) == reported) catch _ { false }
+  require (day.after_recording(amount, revision) == updated) catch _ { false }
   require torn.decode(address) is not :intact(_)
 
   claim Pair { first: torn, second: day.to_cell(address) }.classify(address).amount()
     == day.amount()
   claim every second in [day.to_cell(address), torn] {
-    left = Pair { first: reported.to_cell(address), second }.classify(address)
-    if second == cell.tombstone { left.amount() == amount } else { left == reported }
+    left = Pair { first: updated.to_cell(address), second }.classify(address)
+    if second == cell.tombstone { left.amount() == amount } else { left == updated }
   }
 }
 

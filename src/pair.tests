@@ -33,21 +33,21 @@ test "a stale copy doesn't hide that a correction may have been lost" {
   expect classify(holding(doubted), holding(earlier)) == :recorded(doubted)
 }
 
-test "a report fills a gap, corrects a reading or confirms a fallback" {
-  expect each(Day.never_reported, Day.damaged).after_report(:mm(0), 1) == :recorded(earlier)
-  expect Day.recorded(earlier).after_report(:mm(0), 1)
+test "a recording fills a gap, corrects a reading or confirms a fallback" {
+  expect each(Day.never_reported, Day.damaged).after_recording(:mm(0), 1) == :recorded(earlier)
+  expect Day.recorded(earlier).after_recording(:mm(0), 1)
     == :recorded(Reading { amount: :mm(0), revision: 2 })
-  expect Day.recorded(earlier).after_report(:mm(12.5), 1) == :recorded(later)
-  expect Day.recorded(Reading { ..earlier, is_fallback: true }).after_report(:mm(0), 1)
+  expect Day.recorded(earlier).after_recording(:mm(12.5), 1) == :recorded(later)
+  expect Day.recorded(Reading { ..earlier, is_fallback: true }).after_recording(:mm(0), 1)
     == :recorded(Reading { amount: :mm(0), revision: 2 })
 }
 
-test "a report has its run's revision" {
+test "a recording has its run's revision" {
   day = each(Day.never_reported, Day.damaged, Day.recorded(earlier))
-  expect day.after_report(:mm(40), 9) == :recorded(Reading { amount: :mm(40), revision: 9 })
+  expect day.after_recording(:mm(40), 9) == :recorded(Reading { amount: :mm(40), revision: 9 })
 }
 
 test "a revision doesn't wrap around" {
   last = Reading { amount: :mm(0), revision: u32.max_value() }
-  expect Day.recorded(last).after_report(:mm(1), 1) fails OutOfRevisions {}
+  expect Day.recorded(last).after_recording(:mm(1), 1) fails OutOfRevisions {}
 }

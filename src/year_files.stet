@@ -159,13 +159,13 @@ fn Reader.is_block_at_rest(self, number: Size) -> Bool {
   true
 }
 
-// How many reports filled a gap, replaced a different reading, and repeated the one on record.
+// How many entries filled a gap, replaced a different reading, and repeated the one on record.
 pub data Receipt { new: Int = 0, corrected: Int = 0, confirmed: Int = 0 }
 
-fn Receipt.count(edit self, day: Day, reported: Amount) {
+fn Receipt.count(edit self, day: Day, amount: Amount) {
   match day.amount() {
     none => @new += 1
-    some(earlier) if earlier != reported => @corrected += 1
+    some(earlier) if earlier != amount => @corrected += 1
     some(_) => @confirmed += 1
   }
 }
@@ -187,10 +187,10 @@ fn encode_block(year: Year, number: Size, days: [Day]) -> Block {
   Block { number, bytes }
 }
 
-// Stores the reports in place. When this returns, both copies of each are on the disk.
+// Stores the entries in place. When this returns, both copies of each are on the disk.
 pub fn YearFiles.record(
   self,
-  reports: Map<CellIndex, Amount>,
+  entries: Map<CellIndex, Amount>,
   revision: u32,
   edit receipt: Receipt,
 ) {
@@ -219,21 +219,21 @@ pub fn YearFiles.record(
       and (YearFiles.rebuild(self) returned _ or YearFiles.is_unsafe_to_write(self) returned false)
   }
 
-  // Each report is in a block that reached both files.
+  // Each entry is in a block that reached both files.
   claim if succeeds {
     any YearFiles.write_both(_, blocks) returned _ {
-      every report in reports.entry_list() {
-        any block in blocks { block.has(report, @year, revision) }
+      every entry in entries.entry_list() {
+        any block in blocks { block.has(entry, @year, revision) }
       }
     }
   }
 
-  by_block = reports.entry_list().group_by(report => report.key / cells_per_block)
+  by_block = entries.entry_list().group_by(entry => entry.key / cells_per_block)
   prove every number, group in by_block { are_for_block(group, number) }
 
-  // Grouping leaves no report out.
-  prove every report in reports.entry_list() {
-    by_block.get(report.key / 256) is some(group) and group.has(report)
+  // Grouping leaves no entry out.
+  prove every entry in entries.entry_list() {
+    by_block.get(entry.key / 256) is some(group) and group.has(entry)
   }
 
   // Writing a block puts all of its cells at risk, so each needs a good copy in the other file.
@@ -245,13 +245,14 @@ pub fn YearFiles.record(
   @end_change()
 }
 
-type Report = MapEntry<CellIndex, Amount>
+// An amount to record, and the cell that it goes in.
+type Entry = MapEntry<CellIndex, Amount>
 
-// The report's own cell is in this block, and has its amount at this revision or a later one.
-spec fn Block.has(self, report: Report, year: Year, revision: u32) -> Bool {
-  @number == report.key / 256
-    and cell.load(@bytes, report.key % 256).decode(address_of(year, report.key)) is :intact(reading)
-    and is_from(:recorded(reading), report, revision)
+// The entry's own cell is in this block, and has its amount at this revision or a later one.
+spec fn Block.has(self, entry: Entry, year: Year, revision: u32) -> Bool {
+  @number == entry.key / 256
+    and cell.load(@bytes, entry.key % 256).decode(address_of(year, entry.key)) is :intact(reading)
+    and is_from(:recorded(reading), entry, revision)
 }
 
 spec fn Block.keeps(self, at: Int, contents: Stored, year: Year) -> Bool {
@@ -261,21 +262,20 @@ spec fn Block.keeps(self, at: Int, contents: Stored, year: Year) -> Bool {
   cell.load(@bytes, at) == contents.pair_at(index).classify(address).to_cell(address)
 }
 
-spec fn is_from(day: Day, report: Report, revision: u32) -> Bool {
+spec fn is_from(day: Day, entry: Entry, revision: u32) -> Bool {
   day is :recorded(reading)
-    and reading.amount == report.value
+    and reading.amount == entry.value
     and reading.revision >= revision
     and not reading.is_fallback
 }
 
-spec fn are_for_block(reports: [Report], number: Int) -> Bool {
-  reports.all_distinct(report => report.key)
-    and every report in reports { report.key / 256 == number }
+spec fn are_for_block(entries: [Entry], number: Int) -> Bool {
+  entries.all_distinct(entry => entry.key) and every entry in entries { entry.key / 256 == number }
 }
 
 fn Reader.changed_blocks(
   self,
-  by_block: Map<Int, List<Report>>,
+  by_block: Map<Int, List<Entry>>,
   revision: u32,
   edit receipt: Receipt,
 ) -> List<Block> {
@@ -284,62 +284,62 @@ fn Reader.changed_blocks(
   }
 
   claim if succeeds {
-    every number, reports in by_block {
-      if are_for_block(reports, number) {
+    every number, entries in by_block {
+      if are_for_block(entries, number) {
         any block in result {
-          every report in reports { block.has(report, @year, revision) }
+          every entry in entries { block.has(entry, @year, revision) }
         }
       }
     }
   }
 
-  // A day with no report reads the same in the new block as it does in the files.
+  // A day with no entry reads the same in the new block as it does in the files.
   claim every contents: Stored {
     if succeeds and @sees(contents) {
       every block in result {
-        by_block.get(block.number) is some(reports) and every at in 0..256 {
-          block.keeps(at, contents, @year) or any report in reports { report.key % 256 == at }
+        by_block.get(block.number) is some(entries) and every at in 0..256 {
+          block.keeps(at, contents, @year) or any entry in entries { entry.key % 256 == at }
         }
       }
     }
   }
 
   var changed = List<Block>()
-  for number, reports in by_block {
-    days = with_reports(@block_days(number), reports, revision, edit receipt)
+  for number, entries in by_block {
+    days = with_entries(@block_days(number), entries, revision, edit receipt)
     changed.push(encode_block(@year, number, days))
   }
 
   changed
 }
 
-// Returns a block's days after these reports, which are all for that block.
-fn with_reports(
+// Returns a block's days after these entries, which are all for that block.
+fn with_entries(
   take days: List<Day>,
-  reports: [Report],
+  entries: [Entry],
   revision: u32,
   edit receipt: Receipt,
 ) -> List<Day> {
   require days.size == cells_per_block
   claim if succeeds { result.size == 256 }
 
-  // Each report lands on its own day, and the days around it are left alone.
-  claim if succeeds and reports.all_distinct(report => report.key % 256) {
-    every report in reports { is_from(result[report.key % 256], report, revision) }
+  // Each entry lands on its own day, and the days around it are left alone.
+  claim if succeeds and entries.all_distinct(entry => entry.key % 256) {
+    every entry in entries { is_from(result[entry.key % 256], entry, revision) }
   }
 
   claim if succeeds {
     every at in 0..256 {
-      result[at] == (old days)[at] or any report in reports { report.key % 256 == at }
+      result[at] == (old days)[at] or any entry in entries { entry.key % 256 == at }
     }
   }
 
-  claim before Day.after_report(_, _, used) { used == revision }
+  claim before Day.after_recording(_, _, used) { used == revision }
 
-  for report in reports {
-    edit day = days[report.key % cells_per_block]
-    receipt.count(day, report.value)
-    day = day.after_report(report.value, revision)
+  for entry in entries {
+    edit day = days[entry.key % cells_per_block]
+    receipt.count(day, entry.value)
+    day = day.after_recording(entry.value, revision)
   }
 
   days

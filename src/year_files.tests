@@ -15,9 +15,9 @@ fn days(start: CellIndex, count: Size) -> List<Day> {
 fn needs_repair() -> Bool { in_year(files => files.needs_repair()) }
 fn repair() { in_year(files => files.repair()) }
 
-fn record(reports: [(CellIndex, Amount)]) -> Receipt {
+fn record(entries: [(CellIndex, Amount)]) -> Receipt {
   var receipt = Receipt {}
-  in_year(files => files.record(Map.of_pairs(reports), 1, edit receipt))
+  in_year(files => files.record(Map.of_pairs(entries), 1, edit receipt))
   receipt
 }
 
@@ -150,12 +150,12 @@ table Place | index: CellIndex {
 }
 
 test "through any run of faults, a day has its last accepted reading or a later one" (
-  reports: List<(Place, Amount, Fault)>,
+  runs: List<(Place, Amount, Fault)>,
 ) {
   Disk.garbles_torn_writes = true
   record_neighbors()
   var allowed: List<List<Amount?>> = [[none], [none], [none]]
-  for (place, amount, fault) in reports {
+  for (place, amount, fault) in runs {
     if fault is :power_cut(step, _) { Disk.power_loss_after = step }
     if fault is :disk_error(step) { Fs.failing_changes = [step] }
     was_accepted = {
