@@ -13,11 +13,20 @@ pub data YearFiles { folder: read Locked, year: Year }
 // One of the year's two files.
 type Twin = first | second
 
-// This empty file is there from before a change begins until all of it is on the disk.
-const unfinished_mark = "unfinished"
+const mark_extension = "unfinished"
+const draft_extension = "draft"
 
-fn YearFiles.name(self, extension: Str) -> Text { "{@year.zero_pad(4)}.{extension}" }
-fn YearFiles.file_of(self, twin: Twin) -> Text { @folder.resolve(@name(twin.name)) }
+// This follows no link. To reach a file, use one of the three names below.
+fn YearFiles.plain_name(self, extension: Str) -> Text { "{@year.zero_pad(4)}.{extension}" }
+
+// A user may have made a twin a link, so it's read, written and replaced where that leads.
+fn YearFiles.twin_name(self, twin: Twin) -> Text { @folder.resolve(@plain_name(twin.name)) }
+
+// The mark is an empty file that's there from before a change begins until all of it is on the
+// disk. The draft is a twin's replacement while that's being written. The program makes and removes
+// both, so they follow no link, which could have it remove some other file.
+fn YearFiles.mark_name(self) -> Text { @plain_name(mark_extension) }
+fn YearFiles.draft_name(self) -> Text { @plain_name(draft_extension) }
 
 // Returns the years that have a file in the folder, in order.
 pub fn years_in(folder: Locked) -> List<Year> {
@@ -28,7 +37,7 @@ pub fn years_in(folder: Locked) -> List<Year> {
 
 fn year_named_by(name: Str) -> Year? {
   (digits, some(extension)) = name.cut('.') else return none
-  is_ours = Twin.from_name(extension) is not none or extension == unfinished_mark
+  is_ours = Twin.from_name(extension) is not none or extension == mark_extension
   if is_ours and digits.size == 4 { Year.of(try digits.parse_digits(10)) } else { none }
 }
 
@@ -38,14 +47,14 @@ pub type Reader { year: Year, first: io.File?, second: io.File? }
 pub fn YearFiles.reader(self) -> Reader {
   claim if succeeds {
     result.year == @year
-      and @was_opened(result.first, @file_of(:first))
-      and @was_opened(result.second, @file_of(:second))
+      and @was_opened(result.first, @twin_name(:first))
+      and @was_opened(result.second, @twin_name(:second))
   }
 
   Reader {
     year: @year,
-    first: @open_if_present(@file_of(:first)),
-    second: @open_if_present(@file_of(:second)),
+    first: @open_if_present(@twin_name(:first)),
+    second: @open_if_present(@twin_name(:second)),
   }
 }
 
@@ -347,13 +356,13 @@ fn with_entries(
 
 fn YearFiles.begin_change(self) {
   claim if succeeds {
-    io.Folder.open_to_write(path: @name(unfinished_mark), create: true, durable: true) returned _
+    io.Folder.open_to_write(path: @mark_name(), create: true, durable: true) returned _
   }
 
-  _ = @folder.files.open_to_write(@name(unfinished_mark))
+  _ = @folder.files.open_to_write(@mark_name())
 }
 
-fn YearFiles.end_change(self) { @folder.files.remove(@name(unfinished_mark)) }
+fn YearFiles.end_change(self) { @folder.files.remove(@mark_name()) }
 
 spec fn YearFiles.is_marked(self) -> Bool {
   YearFiles.begin_change(self) returned _ and YearFiles.end_change never called
@@ -369,9 +378,7 @@ spec fn is_synced(full_name: Str) -> Bool {
 // page cache, and syncing again may not save them. Only the mark shows that.
 fn YearFiles.is_unsafe_to_write(self, block_numbers: [Int]) -> Bool {
   claim never uses files except [files.read]
-  claim if succeeds and not result {
-    io.Folder.exists(path: @name(unfinished_mark)) returned false
-  }
+  claim if succeeds and not result { io.Folder.exists(path: @mark_name()) returned false }
 
   claim every contents: Stored {
     if succeeds and not result and @hold(contents) {
@@ -379,7 +386,7 @@ fn YearFiles.is_unsafe_to_write(self, block_numbers: [Int]) -> Bool {
     }
   }
 
-  if @folder.files.exists(@name(unfinished_mark)) { return true }
+  if @folder.files.exists(@mark_name()) { return true }
   reader = @reader()
   block_numbers.any(number => not reader.is_block_at_rest(number))
 }
@@ -400,13 +407,13 @@ fn YearFiles.write_both(self, blocks: [Block]) {
 
 fn YearFiles.write_twin(self, twin: Twin, blocks: [Block]) {
   claim before io.File.write_at(_, _, _) { io.File.sync never called }
-  claim if succeeds { is_synced(@folder.files.name_of(@file_of(twin))) }
+  claim if succeeds { is_synced(@folder.files.name_of(@twin_name(twin))) }
   claim before io.Folder.open_to_write(_, _, create, _, durable) { create and durable }
 
   // It writes each of these blocks in its place, and nothing else.
   claim never uses files except [io.Folder.open_to_write, io.File.write_at, io.File.sync]
   claim before io.File.write_at(file, at, bytes) {
-    file.name == @folder.files.name_of(@file_of(twin))
+    file.name == @folder.files.name_of(@twin_name(twin))
       and any block in blocks { at == 4096 * block.number and bytes == block.bytes }
   }
 
@@ -416,7 +423,7 @@ fn YearFiles.write_twin(self, twin: Twin, blocks: [Block]) {
     }
   }
 
-  file = @folder.files.open_to_write(@file_of(twin))
+  file = @folder.files.open_to_write(@twin_name(twin))
   for block in blocks { file.write_at(block.number * block_size, block.bytes) }
   file.sync()
 }
@@ -470,14 +477,14 @@ fn YearFiles.replace(self, twin: Twin) {
     io.File.sync,
     io.Folder.rename,
   ]
-  claim before io.Folder.remove(_, removed, _) { removed == @name("draft") }
+  claim before io.Folder.remove(_, removed, _) { removed == @draft_name() }
   claim before io.File.write_at(file, _, _) {
-    file.name == @folder.files.name_of(@name("draft")) and io.File.sync never called
+    file.name == @folder.files.name_of(@draft_name()) and io.File.sync never called
   }
 
   // All of it is on the disk before it replaces the old file.
   claim before io.Folder.rename(_, from, to, _, _) {
-    from == @name("draft") and to == @file_of(twin) and is_synced(@folder.files.name_of(from))
+    from == @draft_name() and to == @twin_name(twin) and is_synced(@folder.files.name_of(from))
   }
 
   claim if succeeds { io.Folder.rename(durable: true) returned _ }
@@ -487,12 +494,12 @@ fn YearFiles.replace(self, twin: Twin) {
     io.Folder.rename(from: created) returned _ or io.Folder.remove(path: created) called
   }
 
-  draft_name = @name("draft")
+  draft_name = @draft_name()
   @folder.files.remove(draft_name)
-  draft = @folder.files.create_new(draft_name, replacing: @file_of(twin))
+  draft = @folder.files.create_new(draft_name, replacing: @twin_name(twin))
   {
     @copy_days_to(take draft)
-    @folder.files.rename(draft_name, @file_of(twin))
+    @folder.files.rename(draft_name, @twin_name(twin))
   } catch e {
     @folder.files.remove(draft_name) catch _ {}  // The first failure is the one to report.
     fail e

@@ -97,6 +97,15 @@ test "wherever the files are cut, a repair keeps each reading that either still 
   expect days(0, kept).all(day => day.amount() == Amount.mm(7))
 }
 
+test "a repair clears away the mark and the draft that an interrupted one left" {
+  _ = record([(1, :mm(1))])
+  for name in ["2026.unfinished", "2026.draft"] { io.save("./{name}", "") }
+  expect needs_repair()
+
+  repair()
+  expect Fs.files.keys().sorted() == ["2026.first", "2026.second"]
+}
+
 test "a repair that runs out of room gives that room back" {
   _ = record([(1, :mm(1)), (300, :mm(2)), (600, :mm(3))])
   Fs.free_bytes = 2 * block_size
