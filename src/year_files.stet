@@ -1,4 +1,7 @@
-// Reads and writes one year's two sparse files.
+// One year's two sparse files. This file names them, and its parts read and write them.
+//
+// The claims in the parts have bare numbers on purpose: 16 bytes to a cell, and 256 cells or 4096
+// bytes to a block. If they used the code's constants, a slip in one of those would be in both.
 import io
 import time { Year }
 import ./cell
@@ -7,6 +10,8 @@ import ./layout { CellIndex, address_of, block_size, cells_per_block }
 import ./pair { Day, Pair }
 import ./rainfall { Amount }
 import ./stored { Stored }
+
+part year_files/reading, year_files/blocks
 
 pub data YearFiles { folder: read Locked, year: Year }
 
@@ -39,161 +44,6 @@ fn year_named_by(name: Str) -> Year? {
   (digits, some(extension)) = name.cut('.') else return none
   is_ours = Twin.from_name(extension) is not none or extension == mark_extension
   if is_ours and digits.size == 4 { Year.of(try digits.parse_digits(10)) } else { none }
-}
-
-// A file that's missing reads as one long hole.
-pub type Reader { year: Year, first: io.File?, second: io.File? }
-
-pub fn YearFiles.reader(self) -> Reader {
-  claim if succeeds {
-    result.year == @year
-      and @was_opened(result.first, @twin_name(:first))
-      and @was_opened(result.second, @twin_name(:second))
-  }
-
-  Reader {
-    year: @year,
-    first: @open_if_present(@twin_name(:first)),
-    second: @open_if_present(@twin_name(:second)),
-  }
-}
-
-fn YearFiles.open_if_present(self, name: Str) -> io.File? {
-  @folder.files.open(name) catch io.Error { reason: :missing, .. } { return none }
-}
-
-// Only a file that's missing goes unread.
-spec fn YearFiles.was_opened(self, file: io.File?, name: Str) -> Bool {
-  if file is some(present) {
-    present.name == @folder.files.name_of(name)
-  } else {
-    any io.Folder.open(_, tried) failed e { tried == name and e.reason is :missing }
-  }
-}
-
-// Every read of this year's files has agreed with these contents.
-pub spec fn YearFiles.hold(self, contents: Stored) -> Bool {
-  every YearFiles.reader(opened) returned reader { opened != self or reader.sees(contents) }
-}
-
-spec fn Reader.sees(self, contents: Stored) -> Bool {
-  reads_as(@first, contents.first) and reads_as(@second, contents.second)
-}
-
-spec fn reads_as(file: io.File?, bytes: [u8]) -> Bool {
-  if file is some(present) { io.holds(present.name, bytes) } else { bytes.is_empty() }
-}
-
-// What lies past the end of the file is a hole too.
-fn read_cells(file: io.File?, start: CellIndex, count: Size) -> List<u8> {
-  claim if succeeds { result.size == 16 * count }
-  claim every contents: List<u8> {
-    if succeeds and reads_as(file, contents) { stored.is_excerpt(result, contents, start) }
-  }
-
-  var bytes = List.filled(count * cell.size, u8(0))
-  present = file else return bytes
-  size_read = present.read_at(start * cell.size, edit bytes)
-  bytes[size_read..].fill(0)  // A short read doesn't promise to leave the rest alone.
-  bytes
-}
-
-fn Reader.pairs(self, start: CellIndex, count: Size) -> List<Pair> {
-  claim if succeeds { result.size == count }
-  claim every contents: Stored {
-    if succeeds and @sees(contents) {
-      every at, cells in result { cells == contents.pair_at(start + at) }
-    }
-  }
-
-  first = read_cells(@first, start, count)
-  second = read_cells(@second, start, count)
-  prove every contents: Stored {
-    if @sees(contents) {
-      every at in 0..count {
-        Pair { first: cell.load(first, at), second: cell.load(second, at) }
-          == contents.pair_at(start + at)
-      }
-    }
-  } by {
-    stored.excerpt_has_the_same_cells(first, contents.first, start, count)
-    stored.excerpt_has_the_same_cells(second, contents.second, start, count)
-  }
-
-  List.filled_by(count, at => Pair { first: cell.load(first, at), second: cell.load(second, at) })
-}
-
-pub fn Reader.days(self, start: CellIndex, count: Size) -> List<Day> {
-  claim if succeeds { result.size == count }
-  claim every contents: Stored {
-    if succeeds and @sees(contents) {
-      every at, day in result { contents.has(@year, start + at, day) }
-    }
-  }
-
-  pairs = @pairs(start, count)
-  List.filled_by(count, at => pairs[at].classify(address_of(@year, start + at)))
-}
-
-fn Reader.block_days(self, number: Size) -> List<Day> {
-  @days(number * cells_per_block, cells_per_block)
-}
-
-fn Reader.block_count(self) -> Size {
-  claim every contents: Stored {
-    if succeeds and @sees(contents) { contents.fits_in_blocks(result) }
-  }
-
-  max(@first?.size() else 0, @second?.size() else 0).ceil_div(block_size)
-}
-
-pub fn Reader.has_reading_from(self, start: CellIndex) -> Bool {
-  for at in start..@block_count() * cells_per_block by cells_per_block {
-    if @days(at, cells_per_block).any(day => day is :recorded(_)) { return true }
-  }
-
-  false
-}
-
-fn Reader.is_block_at_rest(self, number: Size) -> Bool {
-  claim every contents: Stored {
-    if succeeds and result and @sees(contents) { contents.is_block_at_rest(@year, number) }
-  }
-
-  start = number * cells_per_block
-  for at, cells in @pairs(start, cells_per_block) {
-    if not cells.is_at_rest(address_of(@year, start + at)) { return false }
-  }
-
-  true
-}
-
-// How many entries filled a gap, replaced a different reading, and repeated the one on record.
-pub data Receipt { new: Int = 0, corrected: Int = 0, confirmed: Int = 0 }
-
-fn Receipt.count(edit self, day: Day, amount: Amount) {
-  match day.amount() {
-    none => @new += 1
-    some(earlier) if earlier != amount => @corrected += 1
-    some(_) => @confirmed += 1
-  }
-}
-
-data Block { number: Size, bytes: List<u8> } where bytes.size == block_size
-
-fn encode_block(year: Year, number: Size, days: [Day]) -> Block {
-  require days.size == cells_per_block
-  claim result.number == number
-  claim every at, day in days {
-    cell.load(result.bytes, at) == day.to_cell(address_of(year, 256 * number + at))
-  }
-
-  var bytes = List.filled(block_size, u8(0))
-  for at, day in days {
-    day.to_cell(address_of(year, number * cells_per_block + at)).store(edit bytes, at)
-  }
-
-  Block { number, bytes }
 }
 
 // Stores the entries in place. When this returns, both copies of each are on the disk.
@@ -252,106 +102,6 @@ pub fn YearFiles.record(
 
   @write_both(@reader().changed_blocks(by_block, revision, edit receipt))
   @end_change()
-}
-
-// An amount to record, and the cell that it goes in.
-type Entry = MapEntry<CellIndex, Amount>
-
-// The entry's own cell is in this block, and has its amount at this revision or a later one.
-spec fn Block.has(self, entry: Entry, year: Year, revision: u32) -> Bool {
-  @number == entry.key / 256
-    and cell.load(@bytes, entry.key % 256).decode(address_of(year, entry.key)) is :intact(reading)
-    and is_from(:recorded(reading), entry, revision)
-}
-
-spec fn Block.keeps(self, at: Int, contents: Stored, year: Year) -> Bool {
-  index = 256 * @number + at
-  if not (0 <= at < 256 and index < 1 << 48) { return false }
-  address = address_of(year, index)
-  cell.load(@bytes, at) == contents.pair_at(index).classify(address).to_cell(address)
-}
-
-spec fn is_from(day: Day, entry: Entry, revision: u32) -> Bool {
-  day is :recorded(reading)
-    and reading.amount == entry.value
-    and reading.revision >= revision
-    and not reading.is_fallback
-}
-
-spec fn are_for_block(entries: [Entry], number: Int) -> Bool {
-  entries.all_distinct(entry => entry.key) and every entry in entries { entry.key / 256 == number }
-}
-
-fn Reader.changed_blocks(
-  self,
-  by_block: Map<Int, List<Entry>>,
-  revision: u32,
-  edit receipt: Receipt,
-) -> List<Block> {
-  claim if succeeds {
-    every block in result { by_block.has(block.number) }
-  }
-
-  claim if succeeds {
-    every number, entries in by_block {
-      if are_for_block(entries, number) {
-        any block in result {
-          every entry in entries { block.has(entry, @year, revision) }
-        }
-      }
-    }
-  }
-
-  // A day with no entry reads the same in the new block as it does in the files.
-  claim every contents: Stored {
-    if succeeds and @sees(contents) {
-      every block in result {
-        by_block.get(block.number) is some(entries) and every at in 0..256 {
-          block.keeps(at, contents, @year) or any entry in entries { entry.key % 256 == at }
-        }
-      }
-    }
-  }
-
-  var changed = List<Block>()
-  for number, entries in by_block {
-    days = with_entries(@block_days(number), entries, revision, edit receipt)
-    changed.push(encode_block(@year, number, days))
-  }
-
-  changed
-}
-
-// Returns a block's days after these entries, which are all for that block.
-fn with_entries(
-  take days: List<Day>,
-  entries: [Entry],
-  revision: u32,
-  edit receipt: Receipt,
-) -> List<Day> {
-  require days.size == cells_per_block
-  claim if succeeds { result.size == 256 }
-
-  // Each entry lands on its own day, and the days around it are left alone.
-  claim if succeeds and entries.all_distinct(entry => entry.key % 256) {
-    every entry in entries { is_from(result[entry.key % 256], entry, revision) }
-  }
-
-  claim if succeeds {
-    every at in 0..256 {
-      result[at] == (old days)[at] or any entry in entries { entry.key % 256 == at }
-    }
-  }
-
-  claim before Day.after_recording(_, _, used) { used == revision }
-
-  for entry in entries {
-    edit day = days[entry.key % cells_per_block]
-    receipt.count(day, entry.value)
-    day = day.after_recording(entry.value, revision)
-  }
-
-  days
 }
 
 fn YearFiles.begin_change(self) {
