@@ -1,4 +1,5 @@
-// Builds the blocks that are written. Nothing here changes a file.
+// Builds the blocks that are written. Nothing here changes a file. year_files.stet says why claims
+// have bare numbers.
 part of year_files
 
 data Block { number: Size, bytes: List<u8> } where bytes.size == block_size

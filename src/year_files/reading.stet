@@ -1,4 +1,4 @@
-// Reads days from a year's two files.
+// Reads days from a year's two files. year_files.stet says why claims have bare numbers.
 part of year_files
 
 // A file that's missing reads as one long hole.
