@@ -5,6 +5,7 @@ import ./archive
 import ./bulletin
 import ./folders
 import ./listing
+import ./output { Output }
 import ./period { Period }
 import ./recording
 import ./register_files
@@ -14,7 +15,7 @@ import ./reports
 import ./sheet
 import ./spells { Threshold }
 import ./stations { Filter }
-import ./tables { Output }
+import ./tables
 
 // Keeps daily rain gauge readings in the folder ARCHIVE, and tells no rain from no record.
 data Options { archive: cli.File, command: Command }

@@ -6,13 +6,13 @@ import time { Date }
 import ./archive { Archive }
 import ./bulletin { DistrictDay }
 import ./layout { StationNumber }
+import ./output { Output }
 import ./pair { Day }
 import ./period { Period }
 import ./rainfall { Amount, Millimeters }
 import ./requests
 import ./spells { Spell, Threshold }
 import ./stations { Filter, Register, Station }
-import ./tables { Output }
 import ./tally { Certainty, Tally }
 import ./whole_spells
 
