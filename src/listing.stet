@@ -20,8 +20,7 @@ fn read_name(line_number: Int, column: Str, text: Str) -> Name {
   Name.of(text) else {
     // A few odd spaces, such as U+2028, are control characters too. They still get their code.
     refuse_odd_space(line_number, column, text)
-    reason = "can't be blank, have spaces around it or hold a control character"
-    fail BadInput.bad_line(line_number, "{column}: {reason}")
+    fail BadInput.bad_line(line_number, "{column}: {stations.name_rule}")
   }
 }
 

@@ -17,13 +17,9 @@ pub BaseYears is Shown, FromText {
 
   fn read(text: Str) -> BaseYears? {
     (before, after) = text.cut('-')
-    (first, last) = (try read_year(before), try read_year(try after))
+    (first, last) = (try period.read_year(before), try period.read_year(try after))
     if first <= last { BaseYears { first, last } } else { none }
   }
-}
-
-fn read_year(digits: Str) -> Year? {
-  if digits.size == 4 { Year.of(try digits.parse_digits(10)) } else { none }
 }
 
 pub data Normal { depth: Millimeters, has_fallback: Bool }

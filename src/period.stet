@@ -26,6 +26,11 @@ pub fn Period.date_at(self, offset: Size) -> Date {
   Date.from_day_number(@from.day_number() + offset)
 }
 
+// A year is written with just four digits, in an option and in a file's name.
+pub fn read_year(digits: Str) -> Year? {
+  if digits.size == 4 { Year.of(try digits.parse_digits(10)) } else { none }
+}
+
 pub fn whole_year(year: Year) -> Period {
   Period { from: Date { year, month: 1, day: 1 }, to: Date { year, month: 12, day: 31 } }
 }

@@ -17,6 +17,18 @@ pub data Station { name: Name, district: Name }
 
 pub Station is csv.Csv { name as "station" }
 
+// This is Name's message. Code can't refer to that, so it's taken from a refusal, at build time.
+pub const name_rule: Text = refusal_of_blank_name()
+
+fn refusal_of_blank_name() -> Text {
+  _ = csv.decode<Station>("station,district\n,Pune\n", ',') catch e {
+    if e is csv.RecordError(refusal) { return "{refusal.message}" }
+    panic("that's well-formed CSV")
+  }
+
+  panic("a name can't be blank")
+}
+
 pub type Register {
   pub readonly districts: Map<Name, Name> = Map(),  // Each station's, by its name.
   pub readonly revision: Int = 0,                   // Each station that's added or moved adds one.

@@ -8,6 +8,7 @@ import ./cell
 import ./folders { Locked }
 import ./layout { CellIndex, address_of, block_size, cells_per_block }
 import ./pair { Day, Pair }
+import ./period
 import ./rainfall { Amount }
 import ./stored { Stored }
 
@@ -44,5 +45,5 @@ pub fn years_in(folder: Locked) -> List<Year> {
 fn year_named_by(name: Str) -> Year? {
   (digits, some(extension)) = name.cut('.') else return none
   is_ours = Twin.from_name(extension) is not none or extension == mark_extension
-  if is_ours and digits.size == 4 { Year.of(try digits.parse_digits(10)) } else { none }
+  if is_ours { period.read_year(digits) } else { none }
 }
