@@ -102,7 +102,8 @@ pub fn Day.after_recording(self, amount: Amount, revision: u32) -> Day {
 
   :recorded(earlier) = self else return :recorded(Reading { amount, revision })
 
-  // The run's revision is only behind the cell's if the count was lost and the clock went back.
+  // The run's revision can be behind the cell's, if the file `revision` was lost or is an old copy,
+  // and the clock had gone back or quick runs had taken the count ahead of it.
   next = earlier.revision.checked_add(1) else fail OutOfRevisions {}
   :recorded(Reading { amount, revision: max(revision, next) })
 }

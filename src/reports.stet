@@ -266,6 +266,8 @@ pub fn print_bulletin(
       }
   }
 
+  // A bulletin has to name the option that has a bad value. The other reports are older than that
+  // rule, and keep their own message.
   by_district = source.register.by_district(districts) catch e {
     fail cli.invalid("rain", "--district: {e}")
   }

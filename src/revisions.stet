@@ -30,18 +30,19 @@ fn following(last: u32?, now: Moment) -> u32 {
 }
 
 // With a seed of 0, a file of 0xff bytes would pass, and leave no revision to give out.
-fn checksum_of(revision: u32) -> u32 { crc.crc32c(1, revision.le_bytes()) }
+fn checksum_of(number: u32) -> u32 { crc.crc32c(1, number.le_bytes()) }
 
-// Each file has its number, and then that number's CRC-32C.
-fn encode(revision: u32) -> [u8; 8] {
-  claim decode(result) == revision
+// Each file has its number, which is the last revision or the count of restarts, and then that
+// number's CRC-32C.
+fn encode(number: u32) -> [u8; 8] {
+  claim decode(result) == number
 
-  (u64(revision) | (u64(checksum_of(revision)) << 32)).le_bytes()
+  (u64(number) | (u64(checksum_of(number)) << 32)).le_bytes()
 }
 
 fn decode(saved: [u8]) -> u32? {
-  revision = try saved.le32(0)
-  if saved.le32(4) == checksum_of(revision) { revision } else { none }
+  number = try saved.le32(0)
+  if saved.le32(4) == checksum_of(number) { number } else { none }
 }
 
 fn load(folder: Locked, name: Str) -> u32? { decode(try folder.read_if_present(name)) }

@@ -13,8 +13,8 @@ test "revisions rise whatever the clock says" {
   expect following(u32.max_value(), far_ahead) fails OutOfRevisions {}
 }
 
-test "a count that's changed, cut short or zeroed isn't believed" (revision: u32) {
-  saved = encode(revision)
+test "a count that's changed, cut short or zeroed isn't believed" (number: u32) {
+  saved = encode(number)
   for at in 0..saved.size {
     var changed = copy saved
     changed[at] ^= 1
