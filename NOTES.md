@@ -26,39 +26,23 @@ There are none.
 12. A command reads and changes only the one archive that it locked.
 
 ## Other rules
-- A reading is a trace, or 0 to 6553.5 mm in tenths. A blank or a code such as -99.9 is refused.
-- Any date from the year 0 to 9999 is accepted, even one in the future.
-- A dry day is one measured at 0.0 mm or a trace, unless `--dry-below` says otherwise.
 - A stretch of missing days with no dry reading in it is no spell.
 - A district's total is the sum over its gauges.
-- A bulletin's row can say `no_rain` even if a trace or a fallback is behind its normal. Holes in the
-  base years don't make a row an `estimate`.
+- A bulletin's row can say `no_rain` even if a trace or a fallback is behind its normal.
 - A normal comes from the stations that are in the district now. Its base years may include the
   bulletin's own, and their readings of February 29 aren't used.
-- Stations have no opening or closing dates, so each owes a reading for every day that's asked about.
-- A reading can't be withdrawn, only replaced by another.
-- One bad line or unknown station refuses the whole input. So does a last line with no newline,
-  since it may have been cut short.
-- If an input has a station and day twice, its last line counts. Otherwise the last run counts.
+- A bulletin's message for a bad value names the option, even for an unknown district.
 - An interrupted `record` may have stored some of its readings and not others.
 - A station's name is new unless a station has it, and a district's unless a station is in it, when
   `register` starts. A list that's refused doesn't create the archive's folder.
-- A district may be called `station` or `district`.
-- Registering a known station under another district moves it there, with all of its history.
-- If the two copies of the register differ, the one that has counted more changes is used, whichever
-  file it's in. That may be the older one, if the register was remade or came from the first build. If
-  neither can have grown from the other, every command refuses to run until one is moved away.
+- If neither copy of the register can have grown from the other, every command refuses to run until one
+  is moved away.
 - If the register has lost stations that have readings, only `stations` still runs, and `record` if
   the register's two copies are equal. Restore stations.first and stations.second, or make them by
   registering the same stations in the same order in a new folder. A name that `register` refuses as
-  new has to be respelled there. The station keeps its readings, which go by its place in the order.
-- A day whose two cells were both wiped to zeros reads as never reported.
+  new has to be respelled there. The station keeps its readings.
 - If one of a year's files comes from a backup, the later reading of each day still counts. It's a
-  fallback if only the second file has it.
-- A year has to survive one old file beside a current twin, and no more. With no current copy of a day
-  left, the backup's reading counts as measured, unless its twin has a repair's mark of damage.
-- If an old copy of the register is used, a lost move or a lost station that has no readings goes
-  unnoticed.
+  fallback if only the second file has it. A year has to survive that much, and no more.
 - If the file `revision` is lost, damaged or out of date, `record` carries on and says nothing. Its
   readings have to outrank any backup's after one loss of that file, even after ten thousand quick runs.
 - A damaged day is requested until it's sent again. After a `repair`, it no longer fails `check`, and
@@ -70,5 +54,3 @@ There are none.
   or nowhere stops the commands that need it. If an archive has links, a command that waited for the
   lock while the archive was switched exits with 2.
 - An archive written by a build of 2027-01-08 or later has to open. Earlier builds don't matter.
-- A report keeps writers waiting while it's worked out. One of over 64 MiB, or some two million rows,
-  also keeps them waiting while it's read.

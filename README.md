@@ -1,35 +1,56 @@
 # No Rain or No Record
 
-`rain` is a Linux archive of daily rain gauge readings. It tells a measured 0.0 mm from a day that
-was never reported or was damaged, so the zeros left by a crash don't pass for a drought.
+`rain` is a Linux archive of daily rain gauge readings, for people who monitor a monsoon. It takes new,
+late and corrected readings. From them it reports dry spells, each district's rain, and the readings to
+ask for again. It tells a measured 0.0 mm from a day that was never reported or was damaged, so the
+zeros left by a crash don't pass for a drought.
 
-Build it with `stet build -o tmp/rain`, and put tmp/rain on your PATH.
+## A first archive
+Build the program from the top of this project, and put it on your PATH.
 
+```sh
+stet build -o tmp/rain
+export PATH="$PWD/tmp:$PATH"
 ```
-$ printf 'station,district\nKarad,Satara\n' | rain monsoon register
+
+Then, in an empty folder, register a station and record five readings. This creates the archive, which
+is the folder `monsoon`. The later examples carry on with it.
+
+```sh
+printf 'station,district\nKarad,Satara\n' | rain monsoon register
+rain monsoon record <<END
+station,date,mm
+Karad,2026-07-01,41.5
+Karad,2026-07-02,0
+Karad,2026-07-03,0
+Karad,2026-07-05,0
+Karad,2026-07-06,12
+END
+```
+```
 1 added, 0 moved, 0 unchanged
-$ rain monsoon record <<END
-> station,date,mm
-> Karad,2026-07-01,41.5
-> Karad,2026-07-02,0
-> Karad,2026-07-03,0
-> Karad,2026-07-05,0
-> Karad,2026-07-06,12
-> END
 5 new, 0 corrected, 0 confirmed
-$ rain monsoon spells --from 2026-07-01 --to 2026-07-06
+```
+
+Now ask for the dry spells, the district's total and the readings that are still needed.
+
+```sh
+rain monsoon spells --from 2026-07-01 --to 2026-07-06
+rain monsoon totals --from 2026-07-01 --to 2026-07-06
+rain monsoon requests --from 2026-07-01 --to 2026-07-06
+```
+```
 station,from,to,shortest,longest,earliest_from,latest_to,open_end,fallback
 Karad,2026-07-02,2026-07-03,2,4,2026-07-02,2026-07-05,no,0
 Karad,2026-07-05,2026-07-05,1,4,2026-07-02,2026-07-05,no,0
-$ rain monsoon totals --from 2026-07-01 --to 2026-07-06
 district,stations,total_mm,total_is,measured,fallback,never_reported,damaged
 Satara,1,53.5,at_least,5,0,1,0
-$ rain monsoon requests --from 2026-07-01 --to 2026-07-06
 station,from,to,days,reason
 Karad,2026-07-04,2026-07-04,1,never_reported
 ```
 
 July 4 is missing, so that was either two spells, of two days and one, or a single spell of four.
+Before you rely on an archive, read [Limits](#limits).
 
 ## Commands
 Each is run as `rain ARCHIVE COMMAND`, where ARCHIVE is a folder. Input and reports are CSV.
@@ -50,16 +71,42 @@ Each is run as `rain ARCHIVE COMMAND`, where ARCHIVE is a folder. Input and repo
 `show`, `totals`, `bulletin`, `spells` and `requests` need `--from` and `--to`. They take `--district`,
 and all but `totals` and `bulletin` take `--station`. Any error exits with 2, and a closed pipe with 141.
 
-Each line of an input is a row of its own. A quoted cell may hold commas and doubled quotes, but no line
-break (LF or CR), even in the header or in a column that's ignored, such as remarks. One that does
-refuses the whole input, and the message names the line where it starts. So write a ditto mark as `""""`.
-
-`record`'s input may have a `district` column beside `station`, `date` and `mm`. A line whose district
-isn't its station's present one refuses the whole input, even if a later line replaces it. A blank
-district isn't checked.
-
 A *fallback* is a reading that may have lost a correction, as when its first copy was torn. It still
 counts at its amount, and is requested until it's sent again.
+
+## Input
+`register` and `record` read a CSV in UTF-8, from FILE or else from standard input. One bad line refuses
+the whole input, and nothing changes.
+
+- The first line is a header. Its columns may be in any order and any mix of capitals, and extra ones,
+  such as remarks, are ignored.
+- Each line is a row of its own. A quoted cell may hold commas and doubled quotes, but no line break (LF
+  or CR), even in the header or in a column that's ignored. The message for one that does names the line
+  where it starts. So write a ditto mark as `""""`.
+- The last line has to end with a newline, since otherwise it may have been cut short.
+- Spaces around a cell are ignored. Apart from that, names are compared exactly.
+
+**A list of stations,** for `register`, has the columns `station` and `district`.
+- A name can't be blank or hold a control character.
+- A list can't give one station two districts. A later run can move it, with all of its history.
+- A new name can't hold white space beyond ASCII, such as a no-break space, or U+200B or U+FEFF. The
+  joiners U+200C and U+200D are allowed.
+- A new station can't be called just `station` or `district`, in any mix of capitals, since that's the
+  header of a second list. A district can.
+- Names that an archive already has keep working, even if they'd be refused as new ones.
+
+**A sheet of readings,** for `record`, has the columns `station`, `date` and `mm`.
+- The station has to be registered.
+- A date is written as 2026-07-01. It can be in any year from 0000 to 9999, even in the future.
+- An amount is 0 to 6553.5 mm, in tenths. A blank or a code such as -99.9 is refused.
+- For a *trace,* which is rain that was too little to measure, write `T`, `Tr` or `trace`, in any mix of
+  capitals.
+- If the sheet has a `district` column, each line's district has to be its station's present one, even
+  if a later line replaces it. A blank district isn't checked.
+- If a sheet has a station and day twice, its last line counts. Otherwise the last run counts.
+
+## Dry spells
+A day is dry if its reading is 0.0 mm or a trace, or is less than the number that `--dry-below` gives.
 
 A spell's dates and lengths count days outside the period too, across years. They go back no further
 than the earlier of `--from` and the station's first reading, and on no further than the later of
@@ -67,21 +114,15 @@ than the earlier of `--from` and the station's first reading, and on no further 
 found. Such a spell may be longer still than its `longest`. `fallback` is the number of fallbacks from
 `earliest_from` to `latest_to`, and on the wet day at either side.
 
-`register` refuses a list that gives one station two districts, though a later run can move it. It
-also refuses a new name that holds white space beyond ASCII, such as a no-break space, or U+200B or
-U+FEFF. The joiners U+200C and U+200D are allowed, and names that an archive already has keep working.
-Other names that look alike count as different, since names are compared exactly, apart from spaces
-around them in a CSV. A new station can't be called just `station` or `district`, in any mix of
-capitals, since that's the header of a second list. Here too, one that an archive has keeps working.
-
 ## Traces
-For rain that was too little to measure, write `T`, `Tr` or `trace` under `mm`, in any mix of capitals.
-Spaces around it are ignored.
+`show` prints a trace as `T`.
 
+```sh
+printf 'station,date,mm\nKarad,2026-07-07,Tr\n' | rain monsoon record
+rain monsoon show --from 2026-07-07 --to 2026-07-07
 ```
-$ printf 'station,date,mm\nKarad,2026-07-07,Tr\n' | rain monsoon record
+```
 1 new, 0 corrected, 0 confirmed
-$ rain monsoon show --from 2026-07-07 --to 2026-07-07
 station,date,status,mm
 Karad,2026-07-07,measured,T
 ```
@@ -91,25 +132,26 @@ among the readings behind a depth or a normal, and it's a dry day in a spell. It
 if it's a fallback. Since rain did fall, though, a bulletin's row with a trace doesn't say `no_rain`.
 
 `record` counts a trace over a trace as `confirmed`, however each is spelled. A trace over a number, or
-a number over a trace, is `corrected`, even if the number is 0. `--dry-below` takes only a number.
-
-Once an archive has a trace, don't use a build from before traces on it. That would take the cell for
-a damaged one, and its `repair` or `record` could erase it.
+a number over a trace, is `corrected`, even if the number is 0.
 
 ## Bulletins
+A bulletin gives each district's mean depth of rain, and compares it with the same days of earlier years.
+
+```sh
+printf 'station,district\nWai,Satara\n' | rain monsoon register
+rain monsoon record <<END
+station,date,mm
+Wai,2026-07-01,20.5
+Wai,2026-07-03,0
+Karad,2025-07-01,25
+Karad,2025-07-02,4
+Karad,2025-07-03,2
+END
+rain monsoon bulletin --from 2026-07-01 --to 2026-07-04 --by day --normal 2025-2025
 ```
-$ printf 'station,district\nWai,Satara\n' | rain monsoon register
+```
 1 added, 0 moved, 0 unchanged
-$ rain monsoon record <<END
-> station,date,mm
-> Wai,2026-07-01,20.5
-> Wai,2026-07-03,0
-> Karad,2025-07-01,25
-> Karad,2025-07-02,4
-> Karad,2025-07-03,2
-> END
 5 new, 0 corrected, 0 confirmed
-$ rain monsoon bulletin --from 2026-07-01 --to 2026-07-04 --by day --normal 2025-2025
 district,stations,from,to,covered,readings,depth_mm,certainty,normal_mm,departure,category
 Satara,2,2026-07-01,2026-07-01,1,2,31.0,exact,25.0,24,excess
 Satara,2,2026-07-02,2026-07-02,1,1,0.0,estimate,4.0,-100,large_deficient
@@ -161,9 +203,7 @@ stations is kept twice too, and the newer copy counts. An flock on the folder ma
 turns.
 
 A command opens the folder once, before it waits for the lock, and finishes there even if the folder is
-renamed or a link to it is switched. So after a switch, a `record` that was under way has gone to the old
-archive. Let such commands finish before you empty the old folder. A switch just as a command starts
-can make it exit with 2, having changed nothing.
+renamed or a link to it is switched.
 
 A cell also has a revision, which says which of two intact copies is the later. Each run of `record`
 takes the next one from the file `revision`, so they keep rising even for a day that lost both cells.
@@ -177,7 +217,65 @@ A week's spells took 0.15 s, since no year is read beyond the nearest wet day. W
 files and no wet day in any of them, it took 4 s. With 2,000 stations, a season's bulletin against
 thirty base years took 0.6 s, where `totals` over those years took 1.9 s.
 
+## Limits
+**Time and waiting**
+- A far `--from`, `--to` or `--normal` is slow, even if the archive has nothing for those years. With
+  5,000 stations, `totals` up to 9999-12-31 took over eight minutes.
+- `record` waits while any report is being worked out. So a slow report keeps it waiting, and reports
+  that overlap can keep it out for as long as they go on.
+- A report of over 64 MiB, or some two million rows, also keeps writers waiting while it's read. It hangs
+  if its reader runs `record` before reading the rest.
+
+**Input**
+- A second header can be registered as a station if its columns are in another order, so that one such
+  as `remarks` comes where the first header has `station`. A station can never be removed.
+- Names that only look alike, such as `Satara` and `satara`, count as different.
+- A reading can be replaced but not withdrawn, so one with a mistyped year stays, and can stretch a spell.
+- `show` piped into `record` turns a fallback into `measured`, since the `status` column is ignored.
+  That day is then no longer requested.
+
+**Reports**
+- Damage in a base year can change a bulletin's category while its row stays `exact`. A normal comes from
+  the readings that are left, and neither holes nor damage there make a row an `estimate`.
+- Stations have no opening or closing dates, so each owes a reading for every day that's asked about.
+  Adding stations to a district can change its old bulletins.
+
+**Damage and backups of readings**
+- A day needs one of its two cells to be intact and up to date. If the first file is from a backup and
+  the second is lost or damaged, the backup's amount can show as `measured`.
+- A day whose two cells were both wiped to zeros reads as never reported, and so do the days lost when
+  both of a year's files are removed, or cut at the same block. They're requested, but `check` passes.
+- Another archive's year file passes for this one's. Its readings can show as `measured`, and a `repair`
+  then erases this archive's own.
+- Twins that are linked to each other pass `check`, though they're only one copy. So keep tools that
+  remove duplicate files away from an archive.
+- If a year's first file is lost or moved away, each of its readings is a fallback until it's sent again,
+  even after a `repair`.
+- A new reading is only sure to outrank a backup if the `revision` file was intact and up to date. If
+  that's lost or garbled, a backup can still undo the reading if the count had got 86,400 ahead of the
+  clock, as after that many quick runs, or if the clock was set back. If `revision` is replaced by an old
+  copy, or `restarts` is lost with it, `record` has only the clock to go by, and a backup made after a
+  few quick runs is enough.
+
+**Backups of the register**
+- Of the register's two copies, the one that has counted more changes is taken for the newer. So an old
+  stations.first can beat its current twin, if the register was remade or came from the first build.
+  That undoes a station's move, and a `repair` then erases it.
+- If an old copy is used, a lost move or a lost station that has no readings goes unnoticed.
+- A register that's remade in another order swaps the gauges' histories, and `check` passes. Readings
+  go by a station's place in the register, and not by its name.
+
+**Folders and builds**
+- After a folder is renamed or a link to it is switched, a `record` that was under way has gone to the
+  old archive. Let such commands finish before you empty the old folder. A switch just as a command
+  starts can make it exit with 2, having changed nothing.
+- A folder that's written as `monsoon/.` is refused as an invalid path.
+- Once an archive has a trace, don't use a build from before traces on it. That would take the cell for
+  a damaged one, and its `repair` or `record` could erase it.
+
 ## What's proved
+`stet prove` checks these rules for every input, from the claims that are written in the code.
+
 **Cells**
 - A day has a reading just when at least one of its two cells passes its check, and a cell of zeros
   never passes. No two days or stations share a cell.
@@ -192,15 +290,9 @@ thirty base years took 0.6 s, where `totals` over those years took 1.9 s.
 
 A trace is an amount of its own, so none of those mishaps turns it into 0.0, or 0.0 into a trace.
 
-These rules have three limits:
-- They assume that a torn or damaged cell fails its check. A cell from another archive can pass.
-- They need one of the day's cells to be intact and up to date. If the first file is from a backup and
-  the second is lost or damaged, the backup's amount can show as `measured`.
-- A new reading is only sure to outrank a backup if the `revision` file was intact and up to date.
-  Skipping a day's revisions when it's lost or garbled is only tested, and a backup can still undo the
-  reading if the count had got 86,400 ahead of the clock, as after that many quick runs, or if the clock
-  was set back. If `revision` is replaced by an old copy, or `restarts` is lost with it, `record` has
-  only the clock to go by, and a backup made after a few quick runs is enough.
+These rules assume that a torn or damaged cell fails its check, and that one of the day's cells is intact
+and up to date. [Limits](#limits) says what happens otherwise. Skipping a day's revisions when the
+`revision` file is lost or garbled is only tested.
 
 **Writing**
 - A command opens an archive once at most, and reads and writes its files only through an open folder.
@@ -228,8 +320,8 @@ So is joining the steps up: that `record` takes each line to its year and cell, 
   list that gives a station two districts is saved.
 - `register` saves no new name that holds white space beyond ASCII, U+200B or U+FEFF, and no new station
   called `station` or `district`.
-- The register that's loaded is as new as either intact copy, and has all of their stations in the
-  same order.
+- The register that's loaded has counted as many changes as either intact copy, and has all of their
+  stations in the same order.
 - No day is reported, and the register isn't changed or saved, until the check for lost stations has
   passed. That the check finds a lost station is only tested.
 - `record` writes nothing unless each district that its input gives is that station's in the register.
@@ -276,16 +368,38 @@ The claims about reports and bulletins stop where a row is handed to the CSV wri
 out or repeated is only tested.
 
 ## What's only tested
-- That the files keep accepted readings through kills, power cuts, torn writes, failed syncs, a file
-  put back from a backup, and commands that run at once. These are simulated, and the scripts in
-  test/ try real kills and holes.
-- That the CRCs catch flipped bits, torn cells and cells in the wrong place.
-- That each report has all of its rows, in order, by comparing it with a plain model.
-- Saving the register, noticing that it has lost stations, and that a refused list changes nothing.
-- The lock, switching archives at each step of a command, links among an archive's files, and that a
-  report of up to 64 MiB doesn't hold up a writer while it waits to be read.
-- The files' names, what `record` and `check` print, the command line and all CSV, including how a
-  trace is spelled, and that each line is read as a line of its own.
+`stet test --scripts` tries these on examples and generated cases, but nothing proves them.
+
+- The files keep accepted readings through kills, power cuts, torn writes, failed syncs, a file put back
+  from a backup, and commands that run at once. These are simulated, and the scripts in test/ try real
+  kills and holes.
+- The CRCs catch flipped bits, torn cells and cells in the wrong place.
+- Each report has all of its rows, in order. The tests compare it with a plain model.
+- The register is saved safely, its lost stations are noticed, and a refused input changes nothing.
+- The lock makes commands take turns, and switching archives at any step of a command does no harm.
+- An archive's files may be links, and a report of up to 64 MiB doesn't hold up a writer while it waits
+  to be read.
+- The files' names, what `record` and `check` print, the command line and all CSV are as described here.
+  That includes how a trace is spelled, and that each line is read as a line of its own.
 
 A reading's range, a name's form and the order of `--from` and `--to` are checked as they're read.
 Indexes and sums that the compiler can't prove safe are checked at run time.
+
+## Finding your way in the code
+[NOTES.md](NOTES.md) has the rules that a change has to keep. In the code, a *report* is a printed table,
+and a *twin* is one of a pair of files. A day with any reading is `recorded`, and it's `measured` if that
+reading isn't a fallback.
+
+| In src/ | What's there |
+|-|-|
+| main, output | The command line, and holding output back until the archive is unlocked |
+| tables, listing, sheet | Reading and checking the input |
+| registration, recording, repairs | The three commands that write |
+| archive, reports | Reading days, and the tables that are printed |
+| spells, margins, whole_spells, tally, bulletin, normals, rounding, requests | Working out the reports |
+| folders, register_files, revisions, year_files | The lock, and the files in an archive |
+| cell, pair, layout, stations, rainfall, period | The data, and how it's laid out |
+| stored | What the files mean, spelled out again for the claims |
+| scenes/ | Tests of whole commands, with a file for each subject, and the plain models |
+
+A module's own tests are beside it, in a .tests file. The scripts in test/ run the built program.
